@@ -1,0 +1,56 @@
+// A person's height, as typed on the command line.
+
+// Nobody has been outside 30 cm to 3 m, so a number that is has the wrong unit.
+pub type Millimeters = Int where 300 <= it <= 3000
+
+// A height remembers its units, so that the cards can answer in the same ones.
+pub type Units = metric | imperial
+pub data Height { millimeters: Millimeters, units: Units }
+
+const inch = 25.4
+
+// Reads a height such as 180, 180cm, 1.8m, 71in, 5ft11 or 5'11". A bare number is in centimeters.
+pub fn parse(text: Str) -> Height? {
+  (length, units) = try read_length(text.lower_ascii().replace(" ", ""))
+  rounded = try length.round().to_int()
+  Height { millimeters: try Millimeters.of(rounded), units }
+}
+
+fn read_length(text: Str) -> (F64, Units)? {
+  spelled = text.replace("'", "ft").replace("\"", "in")
+  if spelled.cut_text("ft") is (feet, some(rest)) {
+    inches = if rest.is_empty() { 0.0 } else { try read_number(rest.trim_suffix("in")) }
+    if inches >= 12.0 { return none }
+    return ((try read_number(feet) * 12.0 + inches) * inch, :imperial)
+  }
+
+  if spelled.strip_suffix("in") is some(inches) {
+    return (try read_number(inches) * inch, :imperial)
+  }
+
+  if spelled.strip_suffix("cm") is some(number) { return (try read_number(number) * 10.0, :metric) }
+  if spelled.strip_suffix("m") is some(meters) {
+    return (try read_number(meters) * 1000.0, :metric)
+  }
+
+  (try read_number(spelled) * 10.0, :metric)
+}
+
+// Unlike `to_float`, this takes no sign and no exponent.
+fn read_number(text: Str) -> F64? {
+  if text.bytes.all(byte => byte.is_digit() or byte == '.') { text.to_float() } else { none }
+}
+
+// Writes a length to the nearest centimeter or inch.
+pub fn Units.describe(self, millimeters: F64) -> Text {
+  match self {
+    :metric => "{(millimeters / 10.0).round()} cm"
+    :imperial => {
+      inches = (millimeters / inch).round()
+      feet = (inches / 12.0).floor()
+      if feet == 0.0 { "{inches} in" } else { "{feet} ft {inches - feet * 12.0} in" }
+    }
+  }
+}
+
+pub fn Height.describe(self) -> Text { @units.describe(F64(@millimeters)) }

@@ -1,0 +1,25 @@
+test "reads metric heights" {
+  expect parse(each("180", "180cm", "180 CM", "1.8m", "180.04"))
+    == Height { millimeters: 1800, units: :metric }
+}
+
+test "reads feet and inches" {
+  expect parse(each("71in", "71\"", "5ft11", "5ft 11in", "5'11", "5'11\""))
+    == Height { millimeters: 1803, units: :imperial }
+  expect parse("6ft") == Height { millimeters: 1829, units: :imperial }
+}
+
+test "refuses what isn't a person's height" {
+  expect parse(
+    each("", "tall", "1.8", "29.9", "300.1", "-180", "1e2", "nan", "5ft12", "ft11", "1800mm")
+  ) is none
+}
+
+test "a height reads back as it's described" {
+  typed = each("30 cm", "104 cm", "300 cm", "1 ft 0 in", "3 ft 5 in", "5 ft 11 in")
+  expect parse(typed)?.describe() == typed
+}
+
+test "any text is read or refused" (text: Text) { _ = parse(text) }
+
+expect Units.imperial.describe(250.0) == "10 in"
