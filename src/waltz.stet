@@ -41,12 +41,12 @@ pub proof fn steps_are_measured(beat: Beat, foot: Foot) {
 }
 
 // He steps a sixth of his height, which is four paces, unless that's more than her legs can follow.
-// The heights can be in any unit, and the pace is in the same one.
-pub fn pace(parent: F64, child: F64) -> F64 { min(parent / 24.0, child / 15.0) }
+// The heights can be in any unit, and the pace is in 120ths of it.
+pub fn pace(parent: Int, child: Int) -> Int { min(5 * parent, 8 * child) }
 
 // How many millimeters she has been carried by the end of a beat. She's midway between her feet,
 // so she goes half as far as the foot that moves.
 pub fn carried(parent: Millimeters, child: Millimeters, through: Beat) -> F64 {
   paces = Beat.all[..through.number()].sum(beat => Int(beat.paces))
-  F64(paces) / 2.0 * pace(F64(parent), F64(child))
+  F64(paces * pace(parent, child)) / 120.0 / 2.0
 }

@@ -23,7 +23,7 @@ test "the distance is the length of the path between her feet" (
   var length = 0.0
   for beat in Beat.all {
     (from, to) = (middle(beat.previous()), middle(beat))
-    length += (to.0 - from.0).hypot(to.1 - from.1) * pace(F64(parent), F64(child))
+    length += (to.0 - from.0).hypot(to.1 - from.1) * min(F64(parent) / 24.0, F64(child) / 15.0)
     expect carried(parent, child, beat).is_near(length, 0.000001)
   }
 }
