@@ -34,6 +34,16 @@ pub type Mark =
 // Later marks cover earlier ones.
 pub type Picture = List<Mark>
 
+pub fn patches(picture: [Mark]) -> List<Outline> {
+  picture.filter_map(mark => if mark is :patch(outline, _) { outline } else { none })
+}
+
+// Patches that overlap, with no edges drawn between them.
+pub fn seamless(outlines: [Outline], tone: Tone) -> Picture {
+  outlines.map(outline => Mark.patch(outline, tone))
+    + outlines.map(outline => Mark.wash(outline, tone))
+}
+
 // A hundredth of a millimeter is finer than any printer. Adding 0 turns -0 into 0.
 pub fn number(value: F64) -> Text { "{value.round_to(2) + 0.0}" }
 

@@ -76,14 +76,14 @@ pub fn new(sizes: Sizes, beat: Beat) -> Pose {
   // His hand is above its hinge, and hers is below, so each wrist is clear of the strap between.
   (his_wrist, her_wrist) = (at(-3.8, his_floor + 2.4), at(3.2, her_floor - 2.0))
   (his_arm, her_arm) = (0.33 * his_size, 0.33 * her_size)
-  his_leg = 0.485 * his_size - 4.0
-  her_leg = (hers.torso.origin - her_ankles[0].mix(her_ankles[1], 0.5)).length() + 0.3 * moving.sink
+  his_leg = 0.485 * his_size - 3.5
+  her_leg = (hers.torso.origin - her_ankles[0].mix(her_ankles[1], 0.5)).length() + 0.5 * moving.sink
   Pose {
     father: Dancer {
       stature: his_size,
       trunk: his,
-      near_leg: reach(his.torso.origin, his_ankles[0], his_leg, 0.5),
-      far_leg: reach(his.torso.origin, his_ankles[1], his_leg, 0.5),
+      near_leg: reach(his.torso.origin, his_ankles[0], his_leg, 0.7),
+      far_leg: reach(his.torso.origin, his_ankles[1], his_leg, 0.7),
       near_arm: reach(his.shoulder(), lower + his_wrist, his_arm, -0.75),
       far_arm: reach(his.shoulder(), upper + his_wrist, his_arm, -0.45),
     },
@@ -106,8 +106,8 @@ pub fn new(sizes: Sizes, beat: Beat) -> Pose {
 
 // The smaller she is, the further he bows, with his hips back to balance it.
 fn his_trunk(size: F64, ankles: Point, gap: F64, moving: Motion) -> Trunk {
-  bow = 0.5 * max(gap, 0.0) * max(gap, 0.0) + 0.12 * gap - 0.02
-  hips = ankles + at(-3.0 - 12.0 * max(bow, 0.0), (0.485 - 0.022 * moving.sink) * size - 4.5)
+  bow = 0.25 * max(gap, 0.0) * max(gap, 0.0) + 0.4 * max(gap, 0.0) - 0.1
+  hips = ankles + at(-5.5 - 14.0 * max(bow, 0.0), (0.48 - 0.035 * moving.sink) * size - 4.5)
   torso = Axes(hips, 0.29 * size, bow + moving.sway, 1.0)
   radius = 2.6 + 0.045 * size
   center = torso.at(0.06, 1.0) + torso.up.normalize_or_zero() * (0.04 * size + radius)
@@ -116,10 +116,11 @@ fn his_trunk(size: F64, ankles: Point, gap: F64, moving: Motion) -> Trunk {
 
 // She leans back from his hands and looks up at him, until she's the one who has to bow.
 fn her_trunk(size: F64, ankles: Point, gap: F64, moving: Motion) -> Trunk {
-  bow = 0.45 * min(gap, 0.0) * min(gap, 0.0) - 0.08 - 0.1 * gap
+  bow = 0.4 * min(gap, 0.0) * min(gap, 0.0) - 0.16
   radius = 3.4 + 0.035 * size
   body = size - 2.0 * radius - 1.6  // From her soles to her shoulders.
-  hips = ankles + at(1.5 + 12.0 * max(bow, 0.0), (0.66 - 0.015 * moving.sink) * body - 2.5)
+  hips =
+    ankles + at(2.0 + 0.04 * size + 14.0 * max(bow, 0.0), (0.66 - 0.025 * moving.sink) * body - 2.5)
   torso = Axes(hips, 0.34 * body, bow - moving.sway, -1.0)
   center = torso.at(0.0, 1.0) + torso.up.normalize_or_zero() * (1.6 + radius)
   Trunk { torso, head: Axes(center, radius, -0.5 * gap - 0.5 * moving.sway, -1.0) }
@@ -131,8 +132,11 @@ fn Trunk.shoulder(self) -> Point { @torso.at(0.0, 0.92) }
 // shoulders, so that the two pairs of arms run side by side and never cross.
 fn hands(hers: Point, his: Point, share: F64, gap: F64, moving: Motion) -> (Point, Point) {
   level = 1.0 - gap.abs()
-  center = at(hers.mix(his, 0.5).x - 1.0, hers.mix(his, share).y - 5.0 * level - 1.5 * moving.sink)
-  apart = at(4.5 * gap, 7.0 + 2.0 * level)
+  center = at(
+    hers.mix(his, 0.5).x + 1.0 + 2.0 * max(gap, 0.0),
+    hers.mix(his, share).y - 5.0 * level - 1.5 * moving.sink,
+  )
+  apart = at(3.0 * max(gap, 0.0), 7.0 + 2.0 * level)
   (center + apart, center - apart)
 }
 

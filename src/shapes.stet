@@ -80,9 +80,19 @@ pub fn Axes.at(self, x: F64, y: F64) -> Point { @origin + @right * x + @up * y }
 
 pub fn Axes.size(self) -> F64 { @up.length() }
 
-pub fn Axes.points(self, points: [(F64, F64)]) -> List<Point> { points.map(((x, y)) => @at(x, y)) }
+// Reads a sketch such as "0,0! 4,1 2,3", in which ! marks a corner that's to stay sharp.
+pub fn Axes.points(self, sketch: Literal) -> List<Point> {
+  var points = List<Point>()
+  for word in sketch.words() {
+    (left, some(right)) = word.trim_suffix("!").cut(',') else panic("a point has a comma")
+    (some(x), some(y)) = (left.to_float(), right.to_float()) else panic("a point is two numbers")
+    points.grow_by(if word.ends_with("!") { 2 } else { 1 }, @at(x, y))
+  }
 
-pub fn Axes.rounded(self, corners: [(F64, F64)]) -> Outline { rounded(@points(corners)) }
+  points
+}
+
+pub fn Axes.rounded(self, sketch: Literal) -> Outline { rounded(@points(sketch)) }
 
 pub fn Axes.circle(self, x: F64, y: F64, radius: F64) -> Outline {
   circle(@at(x, y), radius * @size())

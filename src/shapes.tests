@@ -30,3 +30,6 @@ test "axes lean toward the way that they face" {
 
 expect distance_to_segment(at(1.0, 2.0), at(0.0, 0.0), at(4.0, 0.0)) == 2.0
 expect distance_to_segment(at(7.0, 4.0), at(0.0, 0.0), at(4.0, 0.0)) == 5.0
+
+expect Axes(at(1.0, 0.0), 2.0, 0.0, 1.0).points("0,0! -1,.5")
+  == [at(1.0, 0.0), at(1.0, 0.0), at(-1.0, 1.0)]
