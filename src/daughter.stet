@@ -143,3 +143,9 @@ fn arm(her: Dancer, bones: Limb, hand: Span, hinge: F64, skin: Tone) -> Picture 
   ]
   ink.seamless(bare, skin) + [:patch(shapes.circle(bones.root, thick + 0.6), :hatched)]
 }
+
+// The strap that's her hand, with its wrist on `hinge` and its fingertips in his glove.
+pub fn hand(strap: Span, hinge: F64) -> Picture {
+  axes = Axes(at(pose.middle(strap), hinge), 1.0, 0.0, 1.0)
+  [-0.9, 0.0, 0.9].map(x => Mark.line([axes.at(x, 1.7), axes.at(x, 3.1)], :pewter, 0.18))
+}

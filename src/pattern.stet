@@ -1,5 +1,6 @@
 // Turns a sheet's cells into the lines that a person cuts and folds, in millimeters.
 import ./folding { Face, Hinge }
+import ./grid { Grid }
 import ./shapes { Outline, Point, at }
 import ./sheet { Sheet, is_page }
 import ./stage { Span, to_mm }
@@ -9,10 +10,15 @@ pub data Fold { hinge: Hinge, level: Int, span: Span }
 // One edge of a face that pops up, or of a scrap if there's no face. A hole has its own.
 pub data Border { face: Face?, outline: Outline }
 
-pub data Pattern { cuts: List<List<Point>>, folds: List<Fold>, borders: List<Border> }
+pub data Pattern {
+  cuts: List<List<Point>>,
+  folds: List<Fold>,
+  borders: List<Border>,
+  scraps: List<Point>,  // A point well inside each one.
+}
 
 pub fn trace(paper: Sheet) -> Pattern {
-  var pattern = Pattern { cuts: [], folds: folds(paper), borders: [] }
+  var pattern = Pattern { cuts: [], folds: folds(paper), borders: [], scraps: [] }
   var is_walked = List.filled(paper.faces.size, false)
   for cell, face in paper.faces {
     if is_page(face) or is_walked[cell] or paper.faces[cell - paper.grid.width] == face { continue }
@@ -28,10 +34,31 @@ pub fn trace(paper: Sheet) -> Pattern {
       }
     }
 
+    if face is none { pattern.scraps.push(deepest(paper.grid, outline)) }
     pattern.borders.push(Border { face, outline })
   }
 
   pattern
+}
+
+// The place inside an outline that's furthest from it, of those that are a multiple of 3 cells.
+fn deepest(grid: Grid, outline: [Point]) -> Point {
+  var places = List<Point>()
+  grid.each_inside(outline, cell => {
+    (x, level) = (grid.x(cell), grid.level(cell))
+    if x % 3 == 0 and level % 3 == 0 { places.push(at(to_mm(x), to_mm(level))) }
+  })
+
+  places.max_by(place => clearance(place, outline)) else panic("a scrap has room for a disc")
+}
+
+fn clearance(place: Point, outline: [Point]) -> F64 {
+  var least = F64.infinity()
+  for i in 1..outline.size {
+    least = min(least, shapes.distance_to_segment(place, outline[i - 1], outline[i]))
+  }
+
+  least
 }
 
 fn rank(face: Face?) -> Int {

@@ -1,5 +1,4 @@
 import ./folding { Frame }
-import ./grid { Grid }
 
 // A plain step, 4 mm wide, 6 mm high and 2 mm deep.
 fn step() -> Sheet {
@@ -38,6 +37,7 @@ test "a round scrap is cut as one closed curve, within a cell of its edge" {
   var paper = Sheet { ..step(), grid, faces: List.filled(grid.size(), :wall) }
   grid.each_inside(shapes.circle(at(6.0, 6.0), 4.0), cell => paper.faces[cell] = none)
   [cut] = trace(paper).cuts else panic("one cut")
+  expect trace(paper).scraps == [at(6.0, 6.0)]
   expect cut.first() == cut.last()
   expect cut.all(point => (point - at(6.0, 6.0)).length().is_near(4.0, 0.2))
 }

@@ -1,0 +1,63 @@
+// One card, in millimeters from the left end of its gutter.
+import markup
+import ./daughter
+import ./father
+import ./folding
+import ./ink { Picture }
+import ./lines
+import ./pattern { Pattern }
+import ./pose { Pose }
+import ./shapes
+import ./sheet
+import ./stage { Sizes, to_mm }
+import ./waltz { Beat }
+
+pub const width = 150.0
+pub const half_height = to_mm(folding.half_card)
+
+pub data Card { beat: Beat, pose: Pose, pattern: Pattern }
+
+pub fn new(sizes: Sizes, beat: Beat) -> Card {
+  posed = pose.new(sizes, beat)
+  paper = sheet.cut_out(posed)
+  var traced = pattern.trace(paper)
+
+  // The gutter goes on beyond the grid, to the edges of the card.
+  for edit fold in traced.folds {
+    if fold.span.left == paper.grid.left { fold.span.left = 0 }
+    if fold.span.right == paper.grid.left + paper.grid.width {
+      fold.span.right = stage.to_cells(width)
+    }
+  }
+
+  Card { beat, pose: posed, pattern: traced }
+}
+
+// The dancers, on white. The hat strap isn't covered, so it blends in with the wall behind it.
+pub fn Card.dancers(self) -> Html {
+  var picture = Picture()
+  for border in @pattern.borders {
+    if border.face != :hat_strap { picture.push(:wash(border.outline, :white)) }
+  }
+
+  picture += father.picture(@pose) + daughter.picture(@pose)
+  picture += daughter.hand(@pose.upper_hand, to_mm(@pose.frame.level(:her_upper_hand)))
+  picture += daughter.hand(@pose.lower_hand, to_mm(@pose.frame.level(:her_lower_hand)))
+  ink.draw(picture)
+}
+
+// What to cut, fold and throw away.
+pub fn Card.markings(self) -> Html {
+  var edge = shapes.box(0.0, -half_height, width, half_height)
+  edge.push(edge[0])
+  folds = @pattern.folds.map(
+    fold => lines.fold(
+      fold.hinge.crease,
+      to_mm(fold.span.left),
+      to_mm(fold.span.right),
+      to_mm(fold.level),
+    )
+  )
+  crosses = ink.draw(@pattern.scraps.flat_map(lines.cross))
+  "{crosses}{folds}{lines.cuts(@pattern.cuts + [edge])}"
+}

@@ -1,0 +1,47 @@
+// The only black on a card: solid lines to cut, dash-dot lines for mountain folds and dotted lines
+// for valley folds. Each has a white edge, so that it stands clear of the picture.
+import markup
+import ./folding { Crease }
+import ./ink { number }
+import ./shapes { Point, at }
+
+pub fn cuts(paths: [List<Point>]) -> Html {
+  drawn = paths.map(path => ink.open_path(path)).join("")
+  """
+    <path d="{drawn}" fill="none" stroke="#fff" stroke-width=".8"/>
+    <path class="cut" d="{drawn}" fill="none" stroke="#000" stroke-width=".4"/>
+
+    """
+}
+
+pub fn fold(crease: Crease, left: F64, right: F64, y: F64) -> Html {
+  drawn = ink.open_path([at(left, y), at(right, y)])
+  pattern =
+    dashes(crease, right - left - 2.0 * inset).map(length => "{length.round_to(4)}").join(" ")
+  """
+    <path d="{drawn}" fill="none" stroke="#fff" stroke-width="1.1" stroke-linecap="butt"/>
+    <path class="{crease.name}" d="{drawn}" fill="none" stroke="#000" stroke-width=".5" stroke-dasharray="{pattern}" stroke-dashoffset="{number(-inset)}"/>
+
+    """
+}
+
+// A fold's marks stop this far short of its ends, so that they don't run into a cut.
+const inset = 0.55
+
+// The marks are spaced to fit the length, so that even a short fold shows its whole pattern. A dot
+// is a dash of no length.
+fn dashes(crease: Crease, length: F64) -> List<F64> {
+  match crease {
+    :valley => [0.0, length / max((length / 1.05).round(), 2.0)]
+    :mountain => {
+      gap = 0.8
+      count = max((length / 4.0).round(), 2.0)
+      [(length - (count - 1.0) * 2.0 * gap) / count, gap, 0.0, gap]
+    }
+  }
+}
+
+// Marks a scrap, which is cut out and thrown away. It's gray, since it isn't a line to cut.
+pub fn cross(center: Point) -> ink.Picture {
+  [at(0.8, 0.8), at(0.8, -0.8)].map(arm => ink.Mark.line([center - arm, center + arm], :slate, 0.3))
+}

@@ -1,0 +1,42 @@
+// These tests run the real main on a simulated machine.
+import xml
+import server/scenarios { CommandResult, read_file, run_command }
+
+fn with_tool(scene: fn()) { scenarios.run(main, autostart: false, scene) }
+
+test "prints six cards as one SVG, or saves them" with scenarios {
+  with_tool(() => {
+    printed = run_command("180 105")
+    expect printed.exit_code == 0 and printed.stderr == ""
+    expect printed.stdout.count("class=\"card\"") == 6
+    _ = xml.read_all(printed.stdout, xml.Limits {})
+    expect run_command("1.8m 105cm -o cards.svg") == CommandResult {}
+    expect read_file("cards.svg") == printed.stdout
+  })
+}
+
+test "says when a dancer isn't to scale" with scenarios {
+  with_tool(() => {
+    expect run_command("200 50 -o cards.svg") == CommandResult {
+      stderr: "papas-shoes: to be big enough to cut, the shorter dancer is drawn at a third of the taller\n",
+    }
+  })
+}
+
+test "refuses a height that isn't one" with scenarios {
+  with_tool(() => {
+    expect run_command("180 1.05") == CommandResult {
+      exit_code: 2,
+      stderr: "papas-shoes: the child's height should be from 30 cm to 3 m, as in 180, 1.8m or 5ft11, but is \"1.05\"\n",
+    }
+
+    expect run_command("180").exit_code == 2
+  })
+}
+
+test "says when it can't save" with scenarios {
+  with_tool(() => {
+    result = run_command("180 105 -o missing/cards.svg")
+    expect result.exit_code == 1 and result.stderr.contains("no such file or folder")
+  })
+}

@@ -1,0 +1,23 @@
+// Lays the cards side by side in one file.
+import markup
+import ./card { Card }
+import ./ink { number }
+
+const title = "Standing on Papa's Shoes"
+
+// With this margin, one card fits on A4 or US Letter.
+const margin = 5.0
+
+pub fn strip(cards: [Card]) -> Text {
+  var frames = List<Html>()
+  for i, one in cards {
+    frames.push("""
+      <g class="card" transform="translate({number(margin + F64(i) * card.width)} {number(margin + card.half_height)})">
+      {one.dancers()}{one.markings()}</g>
+
+      """)
+  }
+
+  width = F64(cards.size) * card.width + 2.0 * margin
+  ink.document(title, width, 2.0 * (card.half_height + margin), Html.join(frames))
+}
