@@ -4,6 +4,7 @@ import ./daughter
 import ./father
 import ./folding
 import ./ink { Picture }
+import ./inspection
 import ./lines
 import ./pattern { Pattern }
 import ./pose { Pose }
@@ -17,9 +18,14 @@ pub const half_height = to_mm(folding.half_card)
 
 pub data Card { beat: Beat, pose: Pose, pattern: Pattern }
 
+// Only a bug could make a flaw, since test/every_size.sh tries every card that there is.
 pub fn new(sizes: Sizes, beat: Beat) -> Card {
   posed = pose.new(sizes, beat)
   paper = sheet.cut_out(posed)
+  if inspection.find_flaw(paper, posed.stance) is some(flaw) {
+    panic("card {beat.number()} is faulty: {flaw.message}")
+  }
+
   var traced = pattern.trace(paper)
 
   // The gutter goes on beyond the grid, to the edges of the card.
@@ -41,8 +47,8 @@ pub fn Card.dancers(self) -> Html {
   }
 
   picture += father.picture(@pose) + daughter.picture(@pose)
-  picture += daughter.hand(@pose.upper_hand, to_mm(@pose.frame.level(:her_upper_hand)))
-  picture += daughter.hand(@pose.lower_hand, to_mm(@pose.frame.level(:her_lower_hand)))
+  picture += daughter.hand(@pose.upper_hand, to_mm(@pose.frame.level(:her_upper_hand)), :silver)
+  picture += daughter.hand(@pose.lower_hand, to_mm(@pose.frame.level(:her_lower_hand)), :pearl)
   ink.draw(picture)
 }
 

@@ -9,12 +9,32 @@ pub fn picture(posed: Pose) -> Picture {
   her = posed.daughter
   floor = -to_mm(posed.stance.depth + folding.her_distance)
   soles = floor + to_mm(folding.shoe_height)
-  arm(her, her.far_arm, posed.upper_hand, floor + to_mm(posed.frame.upper_hand), :pearl)
-    + leg(her, her.far_leg, posed.stance.left.her_foot, soles, :pearl)
-    + leg(her, her.near_leg, posed.stance.right.her_foot, soles, :white)
+  arm(her, her.far_arm, posed.upper_hand, floor + to_mm(posed.frame.upper_hand), :silver)
+    + between_legs(her, soles)
+    + leg(her, her.far_leg, posed.stance.left.her_foot, soles, :silver)
+    + leg(her, her.near_leg, posed.stance.right.her_foot, soles, :pearl)
     + frock(her, posed.swing)
     + head(her.trunk.head, posed.swing)
-    + arm(her, her.near_arm, posed.lower_hand, floor + to_mm(posed.frame.lower_hand), :white)
+    + arm(her, her.near_arm, posed.lower_hand, floor + to_mm(posed.frame.lower_hand), :pearl)
+}
+
+// The paper between her legs is left in. She's sturdier for it, and it would be fiddly to cut out.
+fn between_legs(her: Dancer, soles: F64) -> Picture {
+  (near, far) = (her.near_leg, her.far_leg)
+  [
+    :patch(
+      [
+        at(near.end.x, soles),
+        near.end,
+        near.joint,
+        near.root,
+        far.joint,
+        far.end,
+        at(far.end.x, soles),
+      ],
+      :white,
+    ),
+  ]
 }
 
 // Her slipper's sole is the hinge that she stands on.
@@ -36,7 +56,7 @@ fn leg(her: Dancer, bones: Limb, foot: Span, sole: F64, stocking: Tone) -> Pictu
     stocking,
   )
     + [
-      :patch(slipper, :silver),
+      :patch(slipper, :pewter),
       :line([ankle + at(-1.4, 1.2), ankle + at(1.4, 1.2)], :pewter, 0.45),
     ]
 }
@@ -102,13 +122,13 @@ fn head(axes: Axes, swing: F64) -> Picture {
   tied = axes.at(-0.85, 0.55)
   hang = Axes(tied, axes.size(), -0.55 - 0.4 * swing, 1.0)
   ponytail = hang.rounded("""
-    -0.2,0.25 0.65,0.3 0.75,-0.6 0.45,-1.2 0.6,-1.75! -0.2,-1.35 -0.15,-0.5
+    -0.2,0.25 0.65,0.3 0.75,-0.6 0.45,-1.2 0.75,-1.6 0.3,-1.85 -0.25,-1.35 -0.15,-0.5
     """)
   face = axes.rounded("""
     -0.95,0.5 -0.9,-0.6 0.1,-1.12 0.85,-0.85 0.92,-0.32 1.22,-0.16 0.92,0.12 0.95,0.8 0,1.05
     """)
   hair = axes.rounded("""
-    1.02,0.42! 0.85,1.05 -0.4,1.25 -1.25,0.4 -0.95,-0.7 -0.35,-0.7 -0.2,-0.05 0.3,0.45
+    0.8,0.4 1.08,0.5 0.85,1.05 -0.4,1.25 -1.25,0.4 -0.95,-0.7 -0.35,-0.7 -0.2,-0.05 0.3,0.45
     """)
   picture: Picture = [
     :patch(ponytail, :pewter),
@@ -132,7 +152,7 @@ fn arm(her: Dancer, bones: Limb, hand: Span, hinge: F64, skin: Tone) -> Picture 
     at(right, hinge),
     at(left, hinge),
     at(left, hinge),
-    at(left, hinge - 3.2),
+    at(left, hinge - 2.4),
     bones.end + at(0.0, -1.7),
     bones.end + at(0.6, 1.2),
   ])
@@ -145,7 +165,13 @@ fn arm(her: Dancer, bones: Limb, hand: Span, hinge: F64, skin: Tone) -> Picture 
 }
 
 // The strap that's her hand, with its wrist on `hinge` and its fingertips in his glove.
-pub fn hand(strap: Span, hinge: F64) -> Picture {
-  axes = Axes(at(pose.middle(strap), hinge), 1.0, 0.0, 1.0)
-  [-0.9, 0.0, 0.9].map(x => Mark.line([axes.at(x, 1.7), axes.at(x, 3.1)], :pewter, 0.18))
+pub fn hand(strap: Span, hinge: F64, skin: Tone) -> Picture {
+  (left, right) = (to_mm(strap.left), to_mm(strap.right))
+  palm = shapes.box(left, hinge - 0.2, right, hinge + to_mm(folding.her_distance))
+  fingers = [0.32, 0.5, 0.68].map(share => {
+    x = left + (right - left) * share
+    Mark.line([at(x, hinge + 1.9), at(x, hinge + 3.2)], :pewter, 0.18)
+  })
+
+  [Mark.wash(palm, skin)] + fingers
 }

@@ -61,19 +61,19 @@ fn coat(him: Dancer, swing: F64) -> Picture {
   torso = him.trunk.torso
 
   // The tails hang from the small of his back, however he bows.
-  hang = Axes(torso.at(-0.12, 0.2), torso.size(), 0.3 - 0.2 * swing, 1.0)
+  hang = Axes(torso.at(-0.12, 0.2), torso.size(), 0.36 - 0.17 * swing, 1.0)
   tails = hang.rounded("""
-    -0.13,0.1 -0.2,-0.25 -0.2,-0.7 -0.17,-1! 0.1,-0.85 0.22,-0.35 0.25,0.05
+    -0.13,0.1 -0.2,-0.25 -0.2,-0.7 -0.2,-0.92 -0.08,-0.95 0.14,-0.7 0.22,-0.35 0.25,0.05
     """)
   shirt = torso.rounded("""
-    -0.1,0.1 0.24,0.1! 0.3,0.35 0.31,0.78 0.18,1.04 0.16,1.2! -0.07,1.2!
+    -0.1,0.14 0.24,0.17! 0.3,0.35 0.32,0.75 0.3,1.12 0.16,1.2! -0.07,1.2!
     """)
   jacket = torso.rounded("""
     -0.26,-0.05 0.05,0.08 0.27,0.2! 0.24,0.45 0.12,0.85 0.02,1.08 -0.11,1.12! -0.3,0.85
     -0.24,0.4
     """)
   lapel = torso.points("0.245,0.38 0.13,0.85 0,1.08 -0.02,0.88 0.06,0.84 0.03,0.78")
-  tie = torso.points("0.1,1.08 0.27,0.95 0.27,1.09 0.1,0.96")
+  tie = torso.points("0.07,1.1 0.24,0.96 0.25,1.08 0.06,0.98")
   [
     :patch(torso.circle(0.0, 0.03, 0.235), :pinstriped),
     :patch(tails, :crosshatched),
@@ -88,7 +88,7 @@ fn coat(him: Dancer, swing: F64) -> Picture {
 
 fn head(axes: Axes) -> Picture {
   face = axes.rounded("""
-    -1,0.7 -1.05,-0.3 -0.4,-0.95 0.3,-1.2 0.85,-1.05 0.88,-0.35 1.45,-0.28 0.95,0.22 0.95,0.9
+    -1,0.7 -1.05,-0.3 -0.4,-0.95 0.3,-1.2 0.85,-1.05 0.88,-0.35 1.42,-0.32 1.2,-0.02 0.95,0.25 0.95,0.9
     0,1.1
     """)
   hair = axes.rounded("""
@@ -101,7 +101,7 @@ fn head(axes: Axes) -> Picture {
     :patch(axes.circle(-0.26, -0.1, 0.2), :white),
     :wash(mustache, :slate),
     :wash(axes.circle(0.62, 0.1, 0.085), :slate),
-    :line(axes.points("0.42,0.3 0.6,0.38 0.8,0.33"), :slate, 0.3),
+    :line(axes.points("0.4,0.24 0.56,0.37 0.78,0.38"), :slate, 0.3),
     :line(axes.points("0.5,-0.7 0.64,-0.79 0.83,-0.79"), :slate, 0.25),
   ]
 }
@@ -119,7 +119,7 @@ fn hat(axes: Axes, crown: Span, top: F64) -> Picture {
       :silver,
       0.6,
     ),
-    :patch(limb(axes.at(-1.12, 0.7), 1.15, axes.at(1.1, 0.7), 1.15), :slate),
+    :patch(limb(axes.at(-1.12, 0.72), 1.4, axes.at(1.05, 0.72), 1.4), :slate),
   ]
 }
 

@@ -73,8 +73,11 @@ pub fn new(sizes: Sizes, beat: Beat) -> Pose {
     lower_hand: length(lower.y),
   }
 
-  // His hand is above its hinge, and hers is below, so each wrist is clear of the strap between.
-  (his_wrist, her_wrist) = (at(-3.8, his_floor + 2.4), at(3.2, her_floor - 2.0))
+  // His hand is above its hinge, and hers is below. The less they reach down and up, the further to
+  // the side their wrists have to be, to keep clear of the strap between.
+  steep = max(gap, 0.0).sqrt()
+  his_wrist = at(-3.8 + 1.8 * steep, his_floor + 2.4 + 1.6 * steep)
+  her_wrist = at(3.0 - 2.2 * steep, her_floor - 2.0 - 0.6 * steep)
   (his_arm, her_arm) = (0.33 * his_size, 0.33 * her_size)
   his_leg = 0.485 * his_size - 3.5
   her_leg = (hers.torso.origin - her_ankles[0].mix(her_ankles[1], 0.5)).length() + 0.5 * moving.sink
@@ -93,7 +96,7 @@ pub fn new(sizes: Sizes, beat: Beat) -> Pose {
       near_leg: reach(hers.torso.origin, her_ankles[0], her_leg, -0.5),
       far_leg: reach(hers.torso.origin, her_ankles[1], her_leg, -0.5),
       near_arm: reach(hers.shoulder(), lower + her_wrist, her_arm, 0.6),
-      far_arm: reach(hers.shoulder(), upper + her_wrist, her_arm, 0.5),
+      far_arm: reach(hers.shoulder(), upper + her_wrist, her_arm, 0.35),
     },
     stance,
     frame,
@@ -133,10 +136,10 @@ fn Trunk.shoulder(self) -> Point { @torso.at(0.0, 0.92) }
 fn hands(hers: Point, his: Point, share: F64, gap: F64, moving: Motion) -> (Point, Point) {
   level = 1.0 - gap.abs()
   center = at(
-    hers.mix(his, 0.5).x + 1.0 + 2.0 * max(gap, 0.0),
+    hers.mix(his, 0.5).x + 0.5 + 1.5 * max(gap, 0.0),
     hers.mix(his, share).y - 5.0 * level - 1.5 * moving.sink,
   )
-  apart = at(3.0 * max(gap, 0.0), 7.0 + 2.0 * level)
+  apart = at(4.2 * max(gap, 0.0), 7.0 + 2.0 * level)
   (center + apart, center - apart)
 }
 
