@@ -1,8 +1,9 @@
 // One card, in millimeters from the left end of its gutter.
 import markup
+import ./ballroom
 import ./daughter
 import ./father
-import ./folding
+import ./film
 import ./ink { Picture }
 import ./inspection
 import ./lines
@@ -12,9 +13,6 @@ import ./shapes
 import ./sheet
 import ./stage { Sizes, to_mm }
 import ./waltz { Beat }
-
-pub const width = 150.0
-pub const half_height = to_mm(folding.half_card)
 
 pub data Card { beat: Beat, pose: Pose, pattern: Pattern }
 
@@ -32,15 +30,20 @@ pub fn new(sizes: Sizes, beat: Beat) -> Card {
   for edit fold in traced.folds {
     if fold.span.left == paper.grid.left { fold.span.left = 0 }
     if fold.span.right == paper.grid.left + paper.grid.width {
-      fold.span.right = stage.to_cells(width)
+      fold.span.right = stage.to_cells(film.width)
     }
   }
 
   Card { beat, pose: posed, pattern: traced }
 }
 
+// All that's printed in gray.
+pub fn Card.artwork(self) -> Html {
+  ink.draw(film.stock() + ballroom.picture(@beat, @pose.swing) + @dancers())
+}
+
 // The dancers, on white. The hat strap isn't covered, so it blends in with the wall behind it.
-pub fn Card.dancers(self) -> Html {
+fn Card.dancers(self) -> Picture {
   var picture = Picture()
   for border in @pattern.borders {
     if border.face != :hat_strap { picture.push(:wash(border.outline, :white)) }
@@ -49,13 +52,11 @@ pub fn Card.dancers(self) -> Html {
   picture += father.picture(@pose) + daughter.picture(@pose)
   picture += daughter.hand(@pose.upper_hand, to_mm(@pose.frame.level(:her_upper_hand)), :silver)
   picture += daughter.hand(@pose.lower_hand, to_mm(@pose.frame.level(:her_lower_hand)), :pearl)
-  ink.draw(picture)
+  picture
 }
 
 // What to cut, fold and throw away.
 pub fn Card.markings(self) -> Html {
-  var edge = shapes.box(0.0, -half_height, width, half_height)
-  edge.push(edge[0])
   folds = @pattern.folds.map(
     fold => lines.fold(
       fold.hinge.crease,
@@ -64,6 +65,7 @@ pub fn Card.markings(self) -> Html {
       to_mm(fold.level),
     )
   )
-  crosses = ink.draw(@pattern.scraps.flat_map(lines.cross))
-  "{crosses}{folds}{lines.cuts(@pattern.cuts + [edge])}"
+  crosses = ink.draw((@pattern.scraps + film.sprockets()).flat_map(lines.cross))
+  edges = (film.sprockets().map(film.hole) + [film.edge()]).map(outline => shapes.closed(outline))
+  "{crosses}{folds}{lines.cuts(@pattern.cuts + edges)}"
 }

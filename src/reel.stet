@@ -1,6 +1,7 @@
 // Lays the cards side by side in one file.
 import markup
 import ./card { Card }
+import ./film
 import ./ink { number }
 
 const title = "Standing on Papa's Shoes"
@@ -12,12 +13,12 @@ pub fn strip(cards: [Card]) -> Text {
   var frames = List<Html>()
   for i, one in cards {
     frames.push("""
-      <g class="card" transform="translate({number(margin + F64(i) * card.width)} {number(margin + card.half_height)})">
-      {one.dancers()}{one.markings()}</g>
+      <g class="card" transform="translate({number(margin + F64(i) * film.width)} {number(margin + film.half_height)})">
+      {one.artwork()}{one.markings()}</g>
 
       """)
   }
 
-  width = F64(cards.size) * card.width + 2.0 * margin
-  ink.document(title, width, 2.0 * (card.half_height + margin), Html.join(frames))
+  width = F64(cards.size) * film.width + 2.0 * margin
+  ink.document(title, width, 2.0 * (film.half_height + margin), Html.join(frames))
 }

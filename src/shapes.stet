@@ -14,6 +14,9 @@ pub fn box(left: F64, bottom: F64, right: F64, top: F64) -> Outline {
   [at(left, bottom), at(right, bottom), at(right, top), at(left, top)]
 }
 
+// An outline as a line that comes back to its start.
+pub fn closed(outline: [Point]) -> List<Point> { outline + outline[..1] }
+
 pub fn rounded_box(left: F64, bottom: F64, right: F64, top: F64, radius: F64) -> Outline {
   centers = box(left + radius, bottom + radius, right - radius, top - radius)
   var outline = Outline()
