@@ -12,12 +12,13 @@ import ./pose { Pose }
 import ./shapes
 import ./sheet
 import ./stage { Sizes, to_mm }
+import ./titles { Title }
 import ./waltz { Beat }
 
-pub data Card { beat: Beat, pose: Pose, pattern: Pattern }
+pub data Card { beat: Beat, pose: Pose, pattern: Pattern, title: Title }
 
 // Only a bug could make a flaw, since test/every_size.sh tries every card that there is.
-pub fn new(sizes: Sizes, beat: Beat) -> Card {
+pub fn new(sizes: Sizes, beat: Beat, take title: Title) -> Card {
   posed = pose.new(sizes, beat)
   paper = sheet.cut_out(posed)
   if inspection.find_flaw(paper, posed.stance) is some(flaw) {
@@ -34,12 +35,13 @@ pub fn new(sizes: Sizes, beat: Beat) -> Card {
     }
   }
 
-  Card { beat, pose: posed, pattern: traced }
+  Card { beat, pose: posed, pattern: traced, title }
 }
 
 // All that's printed in gray.
 pub fn Card.artwork(self) -> Html {
-  ink.draw(film.stock() + ballroom.picture(@beat, @pose.swing) + @dancers())
+  scene = ink.draw(film.stock() + ballroom.picture(@beat, @pose.swing) + @dancers())
+  "{scene}{@title.draw()}"
 }
 
 // The dancers, on white. The hat strap isn't covered, so it blends in with the wall behind it.

@@ -1,4 +1,4 @@
-// papas-shoes PARENT CHILD
+// papas-shoes PARENT CHILD [WORDS...]
 import cli
 import io
 import system
@@ -6,16 +6,20 @@ import ./card
 import ./height { Height }
 import ./reel
 import ./stage { Sizes }
+import ./titles
 import ./waltz { Beat }
 
 // Draws six pop-up cards of a child waltzing on her father's shoes, as an SVG to cut and fold.
 data Options {
-  parent: Text,    // the parent's height, such as 180, 1.8m or 5ft11
-  child: Text,     // the child's height
-  out: cli.File?,  // save to this file instead of printing
+  parent: Text,       // the parent's height, such as 180, 1.8m or 5ft11
+  child: Text,        // the child's height
+  words: List<Text>,  // for the title cards; a / by itself starts a new card
+  out: cli.File?,     // save to this file instead of printing
 }
 
-Options is cli.Cli { parent as "PARENT", child as "CHILD", out as "-o --out" }
+Options is cli.Cli {
+  parent as "PARENT", child as "CHILD", words as "WORDS", out as "-o --out"
+}
 
 // Each case holds the message for the user.
 type Failure = bad_request(Text) | not_written(Text)
@@ -29,8 +33,12 @@ fn read_height(whose: Str, typed: Str) -> Height {
 fn run(options: Options) {
   parent = read_height("parent", options.parent)
   child = read_height("child", options.child)
+  captions = titles.compose(options.words.join(" ")) catch problem {
+    fail Failure.bad_request(problem.message)
+  }
+
   sizes = Sizes(parent.millimeters, child.millimeters)
-  svg = reel.strip(Beat.all.map(beat => card.new(sizes, beat)))
+  svg = reel.strip(Beat.all.map(beat => card.new(sizes, beat, captions[Int(beat)])))
   io.save_or_print(options.out?.path(), add => add(svg)) catch e { fail Failure.not_written("{e}") }
   if not stage.is_to_scale(parent.millimeters, child.millimeters) {
     io.print_error(

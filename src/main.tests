@@ -40,3 +40,16 @@ test "says when it can't save" with scenarios {
     expect result.exit_code == 1 and result.stderr.contains("no such file or folder")
   })
 }
+
+test "the words are printed as they were typed, and can't add markup" with scenarios {
+  with_tool(() => {
+    svg = run_command("180 105 Papa & <Zoë>").stdout
+    expect svg.contains(">Papa</text>")
+      and svg.contains(">&amp;</text>")
+      and svg.contains(">&lt;Zoë&gt;</text>")
+    expect run_command("180 105 / / / / / /") == CommandResult {
+      exit_code: 2,
+      stderr: "papas-shoes: there are only six title cards, so at most five slashes\n",
+    }
+  })
+}

@@ -1,0 +1,146 @@
+// Shares the user's words among the six title cards, and sets them in type.
+import markup
+import unicode
+import ./ink { Lettering, Mark, Picture }
+import ./shapes { Axes, at }
+import ./waltz { Beat }
+
+pub table Problem | message: Str {
+  too_many_cards  | "there are only six title cards, so at most five slashes"
+  too_many_words  | "that's more words than a title card can hold"
+}
+
+pub data Title { lines: List<Text>, size: F64 }
+
+// A title for each beat. A slash by itself starts a new card, and without one the words are shared
+// evenly. If they don't need all six, the first cards count the dancers in.
+pub fn compose(text: Str) -> List<Title> {
+  words = unicode.words(text).map(word => copy word)
+  groups = if words.has("/") {
+    words.split_where(word => word == "/").map(group => copy group)
+  } else {
+    deal(words)
+  }
+
+  if groups.size > Beat.all.size { fail Problem.too_many_cards }
+  cards = List.filled(Beat.all.size - groups.size, List<Text>()) + groups
+  Beat.all.map(beat => {
+    own = cards[Int(beat)]
+    set(if own.is_empty() { ["{beat.count}…"] } else { own })
+  })
+}
+
+fn deal(words: [Text]) -> List<List<Text>> {
+  // No word is lost, repeated or moved.
+  claim result.size == 6
+  claim result[0] + result[1] + result[2] + result[3] + result[4] + result[5] == words
+
+  n = words.size
+  (a, b, c, d, e) = (share(n, 1), share(n, 2), share(n, 3), share(n, 4), share(n, 5))
+  [
+    copy words[..a],
+    copy words[a..b],
+    copy words[b..c],
+    copy words[c..d],
+    copy words[d..e],
+    copy words[e..],
+  ]
+}
+
+// How many of the words go on the first few cards.
+fn share(words: Size, cards: Int) -> Int {
+  require 0 <= cards <= 6
+
+  if words < 6 { max(words + cards - 6, 0) } else { words * cards / 6 }
+}
+
+// The room for type, in millimeters. It leaves some to spare, in case of a wider font.
+const measure = 104.0
+const depth = 27.0
+const leading = 1.15
+
+// Chooses the largest type that fits. A word is only broken once the type is small.
+fn set(words: [Text]) -> Title {
+  for size in [15.0, 13.0, 11.5, 10.0, 8.5, 7.5, 6.5, 5.5, 4.6, 3.9, 3.3] {
+    if size > 6.0 and words.any(word => ems(word) * size > measure) { continue }
+    lines = wrap(words, measure / size)
+    if F64(lines.size) * size * leading <= depth { return Title { lines, size } }
+  }
+
+  fail Problem.too_many_words
+}
+
+fn wrap(words: [Text], room: F64) -> List<Text> {
+  var lines = List<Text>(), line = "", used = 0.0
+  for word in words {
+    for i, letter in unicode.graphemes(word).list() {
+      needed = if i == 0 { ems(" ") + ems(word) } else { ems(letter) }
+      if not line.is_empty() and used + needed > room {
+        lines.push(replace(edit line, ""))
+        used = 0.0
+      }
+
+      piece = if i == 0 and not line.is_empty() { " {letter}" } else { copy letter }
+      line += piece
+      used += ems(piece)
+    }
+  }
+
+  lines + [line]
+}
+
+// About how wide some text is in Times Italic, erring on the wide side.
+fn ems(text: Str) -> F64 {
+  unicode.graphemes(text).list().sum(letter => if unicode.display_width(letter) > 1 {
+    1.2
+  } else if letter.size > 1 {
+    0.8
+  } else {
+    match letter[0] {
+      ' ' | 'f' | 'i' | 'j' | 'l' | 't' | '.' | ',' | '\'' | '!' | ':' | ';' => 0.32
+      'm' | 'w' | 'A'..='L' | 'N'..='V' | 'X'..='Z' => 0.73
+      'a'..='z' | '0'..='9' => 0.5
+      else => 0.92
+    }
+  })
+}
+
+// The title card lies on the floor, in front of the dancers.
+const center = at(75.0, -66.5)
+
+pub fn Title.draw(self) -> Html {
+  var parts: List<Html> = [ink.draw(border())]
+  for i, line in @lines {
+    down = (F64(i) - F64(@lines.size - 1) / 2.0) * leading + 0.28
+    parts.push(ink.write(line, center - at(0.0, down * @size), Lettering {
+      size: @size,
+      tone: :white,
+      style: "italic",
+    }))
+  }
+
+  "<g class='title'>{parts}</g>"
+}
+
+// A double rule, with a fan in each corner.
+fn border() -> Picture {
+  var marks = Picture()
+  for side in [at(1.0, 1.0), at(-1.0, 1.0), at(1.0, -1.0), at(-1.0, -1.0)] {
+    quarter = Axes { origin: center, right: at(side.x, 0.0), up: at(0.0, side.y) }
+    marks.extend([
+      :line(quarter.points("0,19 69,19 69,0"), :white, 0.7),
+      :line(quarter.points("3,17.2 58,17.2 58,15.6 60,15.6"), :silver, 0.3),
+      :line(quarter.points("67.2,0 67.2,8 65.6,8 65.6,10"), :silver, 0.3),
+      :wash(quarter.points("0,16 1.8,17.2 0,18.4"), :white),
+    ])
+    for ray in 0..5 {
+      way = shapes.heading(0.1 + F64(ray) * 0.343)
+      (from, to) = (at(67.2, 17.2) - way * 1.6, at(67.2, 17.2) - way * 6.0)
+      marks.push(
+        :wash(shapes.limb(quarter.at(from.x, from.y), 0.1, quarter.at(to.x, to.y), 0.6), :silver)
+      )
+    }
+  }
+
+  marks
+}

@@ -1,0 +1,49 @@
+fn cards(text: Str) -> List<Text> { compose(text).map(title => title.lines.join("|")) }
+
+test "words are shared evenly, in order" {
+  expect cards("Hold on  tight,\nI have got you now")
+    == ["Hold", "on", "tight, I", "have", "got", "you now"]
+}
+
+test "a few words are counted in" {
+  expect cards("Happy birthday, Ada") == ["one…", "two…", "three…", "Happy", "birthday,", "Ada"]
+  expect cards(" ") == ["one…", "two…", "three…", "four…", "five…", "six…"]
+}
+
+test "a slash by itself starts a new card" {
+  expect cards("May I? / / Yes and/or yes / b / c / d")
+    == ["May I?", "two…", "Yes and/or yes", "b", "c", "d"]
+  expect cards("a b / c") == ["one…", "two…", "three…", "four…", "a b", "c"]
+  expect compose("a / b / c / d / e / f / g") fails Problem.too_many_cards
+}
+
+test "a long title wraps, and a very long word is broken" {
+  expect cards("/ One evening, when the gramophone was wound")[5]
+    == "One evening, when the|gramophone was wound"
+  long = each("W".repeat(70), "舞".repeat(40), "e\u{301}".repeat(60))
+  expect cards(long)[5].contains("|") and cards(long)[5].replace("|", "") == long
+}
+
+test "words that can't fit are refused, not dropped" {
+  expect compose("waltz ".repeat(2000)) fails Problem.too_many_words
+}
+
+// Five of the longest fit on a card. Many more are refused, as the test above shows.
+type Word = a | papa | long | wide
+
+test "every letter is set, in order, and within the border" (picks: List<Word>) {
+  text = picks.first_items(30)
+    .map(pick => match pick {
+      :a => "a"
+      :papa => "Papa's"
+      :long => "Donaudampfschifffahrtsgesellschaftskapitänswitwenrente"
+      :wide => "舞踏会"
+    })
+    .join(" ")
+  titles = compose(text)
+  lines = titles.flat_map(title => copy title.lines).filter(line => not line.ends_with("…"))
+  expect lines.join("").replace(" ", "") == text.replace(" ", "")
+  for title in titles {
+    expect title.lines.all(line => ems(line) * title.size <= measure + 0.001)
+  }
+}
