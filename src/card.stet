@@ -2,8 +2,10 @@
 import markup
 import ./ballroom
 import ./daughter
+import ./diagram
 import ./father
 import ./film
+import ./height { Couple }
 import ./ink { Picture }
 import ./inspection
 import ./lines
@@ -15,11 +17,11 @@ import ./stage { Sizes, to_mm }
 import ./titles { Title }
 import ./waltz { Beat }
 
-pub data Card { beat: Beat, pose: Pose, pattern: Pattern, title: Title }
+pub data Card { beat: Beat, pose: Pose, pattern: Pattern, title: Title, couple: Couple }
 
 // Only a bug could make a flaw, since test/every_size.sh tries every card that there is.
-pub fn new(sizes: Sizes, beat: Beat, take title: Title) -> Card {
-  posed = pose.new(sizes, beat)
+pub fn new(couple: Couple, beat: Beat, take title: Title) -> Card {
+  posed = pose.new(Sizes(couple.parent.millimeters, couple.child.millimeters), beat)
   paper = sheet.cut_out(posed)
   if inspection.find_flaw(paper, posed.stance) is some(flaw) {
     panic("card {beat.number()} is faulty: {flaw.message}")
@@ -35,13 +37,13 @@ pub fn new(sizes: Sizes, beat: Beat, take title: Title) -> Card {
     }
   }
 
-  Card { beat, pose: posed, pattern: traced, title }
+  Card { beat, pose: posed, pattern: traced, title, couple }
 }
 
 // All that's printed in gray.
 pub fn Card.artwork(self) -> Html {
   scene = ink.draw(film.stock() + ballroom.picture(@beat, @pose.swing) + @dancers())
-  "{scene}{@title.draw()}"
+  "{scene}{@title.draw()}{diagram.draw(@couple, @beat)}{lines.key(shapes.at(116.0, -94.0))}"
 }
 
 // The dancers, on white. The hat strap isn't covered, so it blends in with the wall behind it.

@@ -20,10 +20,14 @@ pub fn hole(center: Point) -> Outline {
   shapes.rounded_box(center.x - 3.5, center.y - 2.5, center.x + 3.5, center.y + 2.5, 1.0)
 }
 
-// The dark stock, with a clear window for the ballroom.
+// The dark stock, with clear windows for the ballroom, the diagram and the key.
 pub fn stock() -> Picture {
   window = box(ballroom.left, ballroom.bottom, ballroom.right, ballroom.top)
   var marks: Picture = [:wash(edge(), :slate), :wash(window, :white)]
+  for (left, right) in [(ballroom.left, 112.0), (114.0, ballroom.right)] {
+    marks.push(:wash(shapes.rounded_box(left, -ballroom.top, right, -89.0, 1.5), :white))
+  }
+
   for center in sprockets() { marks.push(:wash(hole(center), :white)) }
   marks
 }

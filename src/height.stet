@@ -7,6 +7,8 @@ pub type Millimeters = Int where 300 <= it <= 3000
 pub type Units = metric | imperial
 pub data Height { millimeters: Millimeters, units: Units }
 
+pub data Couple { parent: Height, child: Height }
+
 const inch = 25.4
 
 // Reads a height such as 180, 180cm, 1.8m, 71in, 5ft11 or 5'11". A bare number is in centimeters.

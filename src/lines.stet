@@ -2,7 +2,7 @@
 // for valley folds. Each has a white edge, so that it stands clear of the picture.
 import markup
 import ./folding { Crease }
-import ./ink { number }
+import ./ink { Lettering, Tone, number }
 import ./shapes { Point, at }
 
 pub fn cuts(paths: [List<Point>]) -> Html {
@@ -15,12 +15,16 @@ pub fn cuts(paths: [List<Point>]) -> Html {
 }
 
 pub fn fold(crease: Crease, left: F64, right: F64, y: F64) -> Html {
+  broken_line(crease, left, right, y, crease.name, "#000")
+}
+
+fn broken_line(crease: Crease, left: F64, right: F64, y: F64, class: Str, color: Literal) -> Html {
   drawn = ink.open_path([at(left, y), at(right, y)])
   pattern =
     dashes(crease, right - left - 2.0 * inset).map(length => "{length.round_to(4)}").join(" ")
   """
     <path d="{drawn}" fill="none" stroke="#fff" stroke-width="1.1" stroke-linecap="butt"/>
-    <path class="{crease.name}" d="{drawn}" fill="none" stroke="#000" stroke-width=".5" stroke-dasharray="{pattern}" stroke-dashoffset="{number(-inset)}"/>
+    <path class="{class}" d="{drawn}" fill="none" stroke="{color}" stroke-width=".5" stroke-dasharray="{pattern}" stroke-dashoffset="{number(-inset)}"/>
 
     """
 }
@@ -44,4 +48,29 @@ fn dashes(crease: Crease, length: F64) -> List<F64> {
 // Marks a scrap, which is cut out and thrown away. It's gray, since it isn't a line to cut.
 pub fn cross(center: Point) -> ink.Picture {
   [at(0.8, 0.8), at(0.8, -0.8)].map(arm => ink.Mark.line([center - arm, center + arm], :slate, 0.3))
+}
+
+// Says what the lines mean. Its samples are gray, so that nobody cuts or folds the key.
+pub fn key(corner: Point) -> Html {
+  (left, right) = (corner.x, corner.x + 8.0)
+  rows = [1.0, 2.0, 3.0, 4.0].map(row => corner.y - 4.6 * row)
+  var parts: List<Html> = [
+    ink.write("The black lines", corner - at(0.0, 1.0), Lettering {
+      size: 3.1,
+      anchor: "start",
+      style: "italic",
+    }),
+    ink.draw([:line([at(left + inset, rows[0]), at(right - inset, rows[0])], :slate, 0.4)]),
+    broken_line(:mountain, left, right, rows[1], "key", Tone.slate.paint),
+    broken_line(:valley, left, right, rows[2], "key", Tone.slate.paint),
+    ink.draw(cross(at(left + 4.0, rows[3]))),
+  ]
+  for i, meaning in ["cut", "mountain fold", "valley fold", "scrap"] {
+    parts.push(ink.write(meaning, at(right + 1.5, rows[i] - 0.9), Lettering {
+      size: 3.1,
+      anchor: "start",
+    }))
+  }
+
+  Html.join(parts)
 }

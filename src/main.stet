@@ -3,9 +3,9 @@ import cli
 import io
 import system
 import ./card
-import ./height { Height }
+import ./height { Couple, Height }
 import ./reel
-import ./stage { Sizes }
+import ./stage
 import ./titles
 import ./waltz { Beat }
 
@@ -37,8 +37,9 @@ fn run(options: Options) {
     fail Failure.bad_request(problem.message)
   }
 
-  sizes = Sizes(parent.millimeters, child.millimeters)
-  svg = reel.strip(Beat.all.map(beat => card.new(sizes, beat, captions[Int(beat)])))
+  svg = reel.strip(
+    Beat.all.map(beat => card.new(Couple { parent, child }, beat, captions[Int(beat)]))
+  )
   io.save_or_print(options.out?.path(), add => add(svg)) catch e { fail Failure.not_written("{e}") }
   if not stage.is_to_scale(parent.millimeters, child.millimeters) {
     io.print_error(

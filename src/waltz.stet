@@ -44,9 +44,13 @@ pub proof fn steps_are_measured(beat: Beat, foot: Foot) {
 // The heights can be in any unit, and the pace is in 120ths of it.
 pub fn pace(parent: Int, child: Int) -> Int { min(5 * parent, 8 * child) }
 
+pub fn pace_in_mm(parent: Millimeters, child: Millimeters) -> F64 {
+  F64(pace(parent, child)) / 120.0
+}
+
 // How many millimeters she has been carried by the end of a beat. She's midway between her feet,
 // so she goes half as far as the foot that moves.
 pub fn carried(parent: Millimeters, child: Millimeters, through: Beat) -> F64 {
   paces = Beat.all[..through.number()].sum(beat => Int(beat.paces))
-  F64(paces * pace(parent, child)) / 120.0 / 2.0
+  F64(paces) / 2.0 * pace_in_mm(parent, child)
 }
