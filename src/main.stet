@@ -14,12 +14,15 @@ data Options {
   parent: Text,       // the parent's height, such as 180, 1.8m or 5ft11
   child: Text,        // the child's height
   words: List<Text>,  // for the title cards; a / by itself starts a new card
+  card: CardNumber?,  // draw just this card, 1 to 6, which fits on A4 or Letter
   out: cli.File?,     // save to this file instead of printing
 }
 
 Options is cli.Cli {
-  parent as "PARENT", child as "CHILD", words as "WORDS", out as "-o --out"
+  parent as "PARENT", child as "CHILD", words as "WORDS", card as "--card N", out as "-o --out"
 }
+
+type CardNumber = Int where 1 <= it <= 6
 
 // Each case holds the message for the user.
 type Failure = bad_request(Text) | not_written(Text)
@@ -37,9 +40,8 @@ fn run(options: Options) {
     fail Failure.bad_request(problem.message)
   }
 
-  svg = reel.strip(
-    Beat.all.map(beat => card.new(Couple { parent, child }, beat, captions[Int(beat)]))
-  )
+  beats = Beat.all.filter(beat => options.card is none or options.card == beat.number())
+  svg = reel.strip(beats.map(beat => card.new(Couple { parent, child }, beat, captions[Int(beat)])))
   io.save_or_print(options.out?.path(), add => add(svg)) catch e { fail Failure.not_written("{e}") }
   if not stage.is_to_scale(parent.millimeters, child.millimeters) {
     io.print_error(

@@ -53,3 +53,12 @@ test "the words are printed as they were typed, and can't add markup" with scena
     }
   })
 }
+
+test "one card keeps its own words, and fits on A4 and on Letter" with scenarios {
+  with_tool(() => {
+    svg = run_command("180 105 a b c d e f --card 4").stdout
+    expect svg.count("class=\"card\"") == 1 and svg.contains("width=\"160mm\" height=\"270mm\"")
+    expect svg.contains(">d</text>") and svg.contains(">4 · right foot back<")
+    expect run_command("180 105 --card {each(0, 7)}").exit_code == 2
+  })
+}
