@@ -69,7 +69,7 @@ pub fn Card.markings(self) -> Html {
       to_mm(fold.level),
     )
   )
-  crosses = ink.draw((@pattern.scraps + film.sprockets()).flat_map(lines.cross))
+  crosses = lines.crosses(@pattern.scraps + film.sprockets())
   edges = (film.sprockets().map(film.hole) + [film.edge()]).map(outline => shapes.closed(outline))
   "{crosses}{folds}{lines.cuts(@pattern.cuts + edges)}"
 }

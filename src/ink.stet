@@ -17,13 +17,13 @@ pub table Tone | paint: Literal {
 
 pub const hatchings: Html = """
   <pattern id="mist" width="1.1" height="1.1" patternUnits="userSpaceOnUse" patternTransform="rotate(35)">
-  <path d="M0 0h1.1v1.1H0z" fill="#fff"/><path d="M.55 0v1.1" stroke="#c2c2c2" stroke-width=".2"/></pattern>
+  <path d="M0 0h1.1v1.1H0z" fill="#fff"/><path d="M.55 0v1.1" fill="none" stroke="#c2c2c2" stroke-width=".2"/></pattern>
   <pattern id="hatched" width=".8" height=".8" patternUnits="userSpaceOnUse" patternTransform="rotate(-40)">
-  <path d="M0 0h.8v.8H0z" fill="#e6e6e6"/><path d="M.4 0v.8" stroke="#969696" stroke-width=".22"/></pattern>
+  <path d="M0 0h.8v.8H0z" fill="#e6e6e6"/><path d="M.4 0v.8" fill="none" stroke="#969696" stroke-width=".22"/></pattern>
   <pattern id="crosshatched" width=".7" height=".7" patternUnits="userSpaceOnUse" patternTransform="rotate(40)">
-  <path d="M0 0h.7v.7H0z" fill="#aaa"/><path d="M.35 0v.7M0 .35h.7" stroke="#666" stroke-width=".2"/></pattern>
+  <path d="M0 0h.7v.7H0z" fill="#aaa"/><path d="M.35 0v.7M0 .35h.7" fill="none" stroke="#666" stroke-width=".2"/></pattern>
   <pattern id="pinstriped" width=".9" height=".9" patternUnits="userSpaceOnUse">
-  <path d="M0 0h.9v.9H0z" fill="#c2c2c2"/><path d="M.45 0v.9" stroke="#808080" stroke-width=".25"/></pattern>
+  <path d="M0 0h.9v.9H0z" fill="#c2c2c2"/><path d="M.45 0v.9" fill="none" stroke="#808080" stroke-width=".25"/></pattern>
   """
 
 pub type Mark =

@@ -45,9 +45,18 @@ fn dashes(crease: Crease, length: F64) -> List<F64> {
   }
 }
 
-// Marks a scrap, which is cut out and thrown away. It's gray, since it isn't a line to cut.
-pub fn cross(center: Point) -> ink.Picture {
-  [at(0.8, 0.8), at(0.8, -0.8)].map(arm => ink.Mark.line([center - arm, center + arm], :slate, 0.3))
+// Marks the scraps, which are cut out and thrown away. It's gray, since it isn't a line to cut.
+pub fn crosses(centers: [Point], class: Str = "scrap") -> Html {
+  drawn = centers
+    .flat_map(center => [at(0.8, 0.8), at(0.8, -0.8)].map(arm => ink.open_path([
+      center - arm,
+      center + arm,
+    ])))
+    .join("")
+  """
+    <path class="{class}" d="{drawn}" fill="none" stroke="{Tone.slate.paint}" stroke-width=".3"/>
+
+    """
 }
 
 // Says what the lines mean. Its samples are gray, so that nobody cuts or folds the key.
@@ -63,7 +72,7 @@ pub fn key(corner: Point) -> Html {
     ink.draw([:line([at(left + inset, rows[0]), at(right - inset, rows[0])], :slate, 0.4)]),
     broken_line(:mountain, left, right, rows[1], "key", Tone.slate.paint),
     broken_line(:valley, left, right, rows[2], "key", Tone.slate.paint),
-    ink.draw(cross(at(left + 4.0, rows[3]))),
+    crosses([at(left + 4.0, rows[3])], "key"),
   ]
   for i, meaning in ["cut", "mountain fold", "valley fold", "scrap"] {
     parts.push(ink.write(meaning, at(right + 1.5, rows[i] - 0.9), Lettering {

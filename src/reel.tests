@@ -1,0 +1,96 @@
+// The rules in NOTES.md, tried on the finished SVG.
+import ./height { Couple, Height, Millimeters }
+import ./titles
+import ./waltz { Beat }
+import ./workbench { Joint }
+
+fn printed(parent: Millimeters, child: Millimeters, beat: Beat) -> Text {
+  couple = Couple {
+    parent: Height { millimeters: parent, units: :metric },
+    child: Height { millimeters: child, units: :metric },
+  }
+
+  strip([card.new(couple, beat, titles.compose("May I have this dance?")[Int(beat)])])
+}
+
+fn make_card(parent: Millimeters, child: Millimeters, beat: Beat) {
+  printout = workbench.read(printed(parent, child, beat))
+
+  // It's one piece, and still is if the knife takes 1.2 mm off each side of every line.
+  expect printout.count_pieces(0) == 1
+  expect printout.count_pieces(12) == 1
+
+  joints = printout.joints()
+  gutter = joints.first_where(joint => joint.fold.left == 0) else panic("a gutter")
+  (wall, floor) = (gutter.upper, gutter.lower)
+  shut = workbench.fold_up(joints, floor, 2) else panic("it tears when it's shut")
+  open = workbench.fold_up(joints, floor, 1) else panic("it tears when it's open")
+  expect open.size == 9 and open[wall].at(0) == (0, 1300)
+  for joint in joints {
+    (depth, height) = open[joint.upper].at(joint.fold.y)
+    expect depth >= 0 and height >= 0
+    expect 0 <= shut[joint.upper].at(joint.fold.y).0 <= 1300
+  }
+
+  // He's the upright that's nearest to the wall, and she's the one that doesn't touch the floor.
+  uprights = open.keys().filter(panel => open[panel].way == (0, -1) and panel != wall)
+  him = uprights.min_by(panel => open[panel].origin.0) else panic("a father")
+  [her] =
+    uprights.filter(panel => not neighbors(joints, panel).has(floor)) else panic("one daughter")
+  expect neighbors(joints, him).has(floor)
+  expect neighbors(joints, her).size == 3
+  for link in neighbors(joints, her) {
+    expect neighbors(joints, link).has(him) and link != floor and link != wall
+  }
+
+  // The lowest of the three is his shoes, 3 mm off the floor.
+  expect neighbors(joints, her).map(link => open[link].origin.1).min() == 30
+}
+
+fn neighbors(joints: [Joint], panel: i32) -> List<i32> {
+  var found = List<i32>()
+  for joint in joints {
+    if joint.upper == panel { _ = found.push_unique(joint.lower) }
+    if joint.lower == panel { _ = found.push_unique(joint.upper) }
+  }
+
+  found
+}
+
+test "a five-year-old's six cards can be cut and folded" {
+  set_time_limit(120s)
+  make_card(1800, 1050, each(Beat.all))
+}
+
+test "so can the cards for a toddler, a grown daughter and the furthest limits" {
+  set_time_limit(120s)
+  (parent, child) = each((1950, 750), (1700, 1700), (1500, 1900), (3000, 300), (300, 3000))
+  make_card(parent, child, each(Beat.one, Beat.three))
+}
+
+test "a fold that's marked the wrong way would be noticed" {
+  var joints = workbench.read(printed(1800, 1050, :one)).joints()
+  floor = joints[0].lower
+  expect workbench.fold_up(joints, floor, 1) is not none
+  for i in 0..joints.size {
+    var wrong = copy joints
+    wrong[i].fold.is_valley = not wrong[i].fold.is_valley
+    expect workbench.fold_up(wrong, floor, 1) is none
+  }
+}
+
+test "black is for cuts and folds alone, and everything else is a gray that's well short of it" {
+  svg = printed(1800, 1050, :one)
+  for element in svg.split('<') {
+    is_line = ["cut", "mountain", "valley"].any(class => element.contains("class=\"{class}\""))
+    expect element.contains("#000") == is_line
+    if element.starts_with("path") or element.starts_with("text") {
+      expect element.contains("fill=")
+    }
+
+    for color in element.replace("'", "\"").split_text("=\"#").list()[1..] {
+      digits = color.cut('"').0
+      expect is_line or (digits[0] >= '6' and digits == digits[..digits.size / 3].repeat(3))
+    }
+  }
+}

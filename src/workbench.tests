@@ -1,0 +1,160 @@
+// Makes a card as a person would, from nothing but the lines in its SVG. This calls none of the
+// program's code, so it doesn't share its mistakes. It works in tenths of a millimeter, with y
+// downward from the card's top left corner.
+
+const across = 1501
+const down = 2601
+
+pub data Fold { is_valley: Bool, y: Int, left: Int, right: Int }
+pub data Printout { cuts: List<List<(Int, Int)>>, folds: List<Fold>, crosses: List<(Int, Int)> }
+
+pub fn read(svg: Str) -> Printout {
+  Printout {
+    cuts: paths(svg, "cut"),
+    folds: ["valley", "mountain"].flat_map(class => paths(svg, class).map(ends => Fold {
+      is_valley: class == "valley",
+      y: ends[0].1,
+      left: ends[0].0,
+      right: ends[1].0,
+    })),
+    crosses: paths(svg, "scrap")
+      .map(ends => ((ends[0].0 + ends[1].0) / 2, (ends[0].1 + ends[1].1) / 2)),
+  }
+}
+
+fn paths(svg: Str, class: Str) -> List<List<(Int, Int)>> {
+  var found = List<List<(Int, Int)>>()
+  for element in svg.split_text("class=\"{class}\" d=\"M").list()[1..] {
+    for line in element.cut('"').0.split('M') { found.push(line.words().map(read_point)) }
+  }
+
+  found
+}
+
+fn read_point(text: Str) -> (Int, Int) {
+  [x, y] = text.split(',').map(
+    part => ((part.to_float() else panic("a number")) * 10.0).round().to_int()
+      else panic("a finite number")
+  ) else panic("a point")
+  (x, y + down / 2)
+}
+
+// What's at each point: 0 for the knife's line, or else the number of a region.
+type Regions = List<i32>
+
+fn index(x: Int, y: Int) -> Int { y * across + x }
+
+// Blocks off every point within `radius` of the lines.
+fn blocked_by(lines: [List<(Int, Int)>], radius: Int) -> List<Bool> {
+  var blocked = List.filled(across * down, false)
+  for line in lines {
+    for i in 1..line.size {
+      ((x0, y0), (x1, y1)) = (line[i - 1], line[i])
+      steps = max(max((x1 - x0).abs(), (y1 - y0).abs()), 1)
+      for step in 0..=steps {
+        (x, y) = (
+          x0 + (2 * (x1 - x0) * step + steps).floor_div(2 * steps),
+          y0 + (2 * (y1 - y0) * step + steps).floor_div(2 * steps),
+        )
+        for row in max(y - radius, 0)..min(y + radius + 1, down) {
+          reach = (radius * radius - (row - y) * (row - y)).isqrt()
+          for column in max(x - reach, 0)..min(x + reach + 1, across) {
+            blocked[index(column, row)] = true
+          }
+        }
+      }
+    }
+  }
+
+  blocked
+}
+
+// Numbers the regions from 1, and returns their areas too. The card's edge is a cut, so no region
+// reaches the end of a row.
+fn flood(blocked: [Bool]) -> (Regions, List<Int>) {
+  var regions = List.filled(blocked.size, i32(0)), areas: List<Int> = [0]
+  for start in 0..blocked.size {
+    if blocked[start] or regions[start] != 0 { continue }
+    var waiting: List<Int> = [start], area = 0
+    regions[start] = i32(areas.size)
+    while waiting.pop() is some(point) {
+      area += 1
+      for next in [point - 1, point + 1, point - across, point + across] {
+        if not blocked[next] and regions[next] == 0 {
+          regions[next] = i32(areas.size)
+          waiting.push(next)
+        }
+      }
+    }
+
+    areas.push(area)
+  }
+
+  (regions, areas)
+}
+
+// Cuts with a blade that takes off `kerf` on each side, throws away the scraps, and counts what's
+// left. A crumb of a few points is an artifact of the raster, where two lines meet at a slant.
+pub fn Printout.count_pieces(self, kerf: Int) -> Int {
+  (whole, _) = flood(blocked_by(@cuts, 0))
+  scraps = @crosses.map(((x, y)) => whole[index(x, y)])
+  var blocked = blocked_by(@cuts, kerf)
+  for point, region in whole {
+    if scraps.has(region) { blocked[point] = true }
+  }
+
+  flood(blocked).1.count(area => area > crumb)
+}
+
+const crumb = 4
+
+// Where a panel is, seen from the side: the paper at y is at `origin + way * y`. The first number
+// is the distance from the wall, and the second the height.
+pub data Placing { origin: (Int, Int), way: (Int, Int) }
+
+pub fn Placing.at(self, y: Int) -> (Int, Int) { (@origin.0 + @way.0 * y, @origin.1 + @way.1 * y) }
+
+// A fold, and the panels above and below it on the sheet.
+pub data Joint { fold: Fold, upper: i32, lower: i32 }
+
+pub fn Printout.joints(self) -> List<Joint> {
+  creases = @folds.map(fold => copy [(fold.left, fold.y), (fold.right, fold.y)][..])
+  (panels, _) = flood(blocked_by(@cuts + creases, 0))
+  @folds.map(fold => {
+    // A cut may run close beside part of a fold, so this looks for a place that's clear.
+    xs = List
+      .filled_by(fold.right - fold.left, i => fold.left + i)
+      .sorted_by(x => (2 * x - fold.left - fold.right).abs())
+    x = xs.first_where(x => panels[index(x, fold.y - 1)] != 0 and panels[index(x, fold.y + 1)] != 0)
+      else panic("a fold has paper on both sides")
+    Joint { fold, upper: panels[index(x, fold.y - 1)], lower: panels[index(x, fold.y + 1)] }
+  })
+}
+
+// Lays the floor on the table and bends every fold the way that it's marked, by one quarter turn to
+// open the card square or by two to shut it. Returns none if the paper would have to tear.
+pub fn fold_up(joints: [Joint], floor: i32, quarter_turns: Int) -> Map<i32, Placing>? {
+  var placed = Map.of_pairs([(floor, Placing { origin: (-(down / 2), 0), way: (1, 0) })])
+  for _ in joints {
+    for joint in joints {
+      turns = if joint.fold.is_valley { -quarter_turns } else { quarter_turns }
+      for (from, to, turn) in [
+        (joint.lower, joint.upper, turns),
+        (joint.upper, joint.lower, -turns),
+      ] {
+        known = copy (placed.get(from) else continue)
+        bent = bend(known, joint.fold.y, turn)
+        if placed.get_or_insert(to, bent) != bent { return none }
+      }
+    }
+  }
+
+  placed
+}
+
+fn bend(panel: Placing, y: Int, quarter_turns: Int) -> Placing {
+  var way = panel.way
+  for _ in 0..quarter_turns.floor_mod(4) { way = (-way.1, way.0) }
+  hinge = panel.at(y)
+  Placing { origin: (hinge.0 - way.0 * y, hinge.1 - way.1 * y), way }
+}
