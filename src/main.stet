@@ -4,6 +4,7 @@ import io
 import system
 import ./card
 import ./height { Couple, Height }
+import ./preview
 import ./reel
 import ./stage
 import ./titles
@@ -15,6 +16,7 @@ data Options {
   child: Text,        // the child's height
   words: List<Text>,  // for the title cards; a / by itself starts a new card
   card: CardNumber?,  // draw just this card, 1 to 6, which fits on A4 or Letter
+  preview: Bool,      // show the cards standing open, instead of flat for cutting
   out: cli.File?,     // save to this file instead of printing
 }
 
@@ -41,7 +43,8 @@ fn run(options: Options) {
   }
 
   beats = Beat.all.filter(beat => options.card is none or options.card == beat.number())
-  svg = reel.strip(beats.map(beat => card.new(Couple { parent, child }, beat, captions[Int(beat)])))
+  cards = beats.map(beat => card.new(Couple { parent, child }, beat, captions[Int(beat)]))
+  svg = if options.preview { preview.gallery(cards) } else { reel.strip(cards) }
   io.save_or_print(options.out?.path(), add => add(svg)) catch e { fail Failure.not_written("{e}") }
   if not stage.is_to_scale(parent.millimeters, child.millimeters) {
     io.print_error(

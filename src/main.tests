@@ -62,3 +62,11 @@ test "one card keeps its own words, and fits on A4 and on Letter" with scenarios
     expect run_command("180 105 --card {each(0, 7)}").exit_code == 2
   })
 }
+
+test "a preview shows each card open, with no lines to cut" with scenarios {
+  with_tool(() => {
+    svg = run_command("180 105 --preview").stdout
+    _ = xml.read_all(svg, xml.Limits {})
+    expect svg.count("class='daughter'") == 6 and not svg.contains("class=\"cut\"")
+  })
+}
