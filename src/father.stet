@@ -94,7 +94,7 @@ fn head(axes: Axes) -> Picture {
   hair = axes.rounded("""
     -0.97,0.75 -1.02,-0.2 -0.62,-0.68 -0.45,0.1 -0.05,0.2 0.05,-0.25 0.2,0.3 0.3,0.8
     """)
-  mustache = axes.rounded("1,-0.3 1,-0.62 0.5,-0.62 0.22,-0.3! 0.55,-0.44")
+  mustache = axes.rounded("0.98,-0.3 0.9,-0.62 0.5,-0.62 0.22,-0.3! 0.55,-0.44")
   [
     :patch(face, :white),
     :wash(hair, :slate),

@@ -5,17 +5,16 @@
 // that ends up `height` above the floor and `depth` out from the wall was cut at level
 // `height - depth`, and folding never moves it sideways.
 
-pub table Face | name_in_words: Str {
-  wall         | "the wall"
-  floor        | "the floor"
-  father       | "the father"
-  hat_strap    | "the strap from his hat to the wall"
-  toe_caps     | "his toe caps"
-  shoes        | "the tops of his shoes"
-  daughter     | "the daughter"
-  upper_hand   | "their upper hands"
-  lower_hand   | "their lower hands"
-}
+pub type Face =
+  | wall
+  | floor
+  | father
+  | hat_strap  // from the top of his hat back to the wall
+  | toe_caps   // the upright fronts of his shoes
+  | shoes      // their flat tops, which she stands on
+  | daughter
+  | upper_hand
+  | lower_hand
 
 pub type Crease = mountain | valley
 

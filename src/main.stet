@@ -15,7 +15,7 @@ data Options {
   parent: Text,       // the parent's height, such as 180, 1.8m or 5ft11
   child: Text,        // the child's height
   words: List<Text>,  // for the title cards; a / by itself starts a new card
-  card: CardNumber?,  // draw just this card, 1 to 6, which fits on A4 or Letter
+  card: CardNumber?,  // draw just this card, which fits on A4 or Letter
   preview: Bool,      // show the cards standing open, instead of flat for cutting
   out: cli.File?,     // save to this file instead of printing
 }
