@@ -1,4 +1,4 @@
-import xml
+import ./xml_rules { is_well_formed }
 import ./shapes { at, box }
 
 expect closed_path([at(0.0, 0.0), at(1.004, 2.5), at(-0.001, -3.0)]) == "M0,0 1,-2.5 0,3Z"
@@ -8,7 +8,7 @@ test "a document is well-formed, whatever the words" (words: Text) {
     draw([:patch(box(0.0, 0.0, 1.0, 1.0), :hatched)]),
     write(words, at(1.0, 1.0), Lettering { size: 4.0 }),
   ])
-  _ = xml.read_all(document(words, 10.0, 20.0, body), xml.Limits {})
+  expect is_well_formed(document(words, 10.0, 20.0, body))
 }
 
 test "every hatching is defined" {

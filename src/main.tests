@@ -1,6 +1,6 @@
 // These tests run the real main on a simulated machine.
-import xml
 import server/scenarios { CommandResult, read_file, run_command }
+import ./xml_rules { is_well_formed }
 
 fn with_tool(scene: fn()) { scenarios.run(main, autostart: false, scene) }
 
@@ -9,7 +9,7 @@ test "prints six cards as one SVG, or saves them" with scenarios {
     printed = run_command("180 105")
     expect printed.exit_code == 0 and printed.stderr == ""
     expect printed.stdout.count("class=\"card\"") == 6
-    _ = xml.read_all(printed.stdout, xml.Limits {})
+    expect is_well_formed(printed.stdout)
     expect run_command("1.8m 105cm -o cards.svg") == CommandResult {}
     expect read_file("cards.svg") == printed.stdout
   })
@@ -66,7 +66,7 @@ test "one card keeps its own words, and fits on A4 and on Letter" with scenarios
 test "a preview shows each card open, with no lines to cut" with scenarios {
   with_tool(() => {
     svg = run_command("180 105 --preview").stdout
-    _ = xml.read_all(svg, xml.Limits {})
+    expect is_well_formed(svg)
     expect svg.count("class='daughter'") == 6 and not svg.contains("class=\"cut\"")
   })
 }
