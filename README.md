@@ -28,8 +28,8 @@ of silent film, with your words as its titles and a diagram of how far she's bee
 ## How sure it is
 
 **Proved,** for paper of no thickness that folds as src/folding.stet says:
-- At every opening, no face stretches, no hinge tears and no two places on the sheet meet. Fully open,
-  each hinge is a right angle that turns the way it's marked.
+- No face stretches and no hinge tears. Until the card is shut, no two places on the sheet meet. Open
+  square, each hinge is a right angle that turns the way its crease says.
 - The design's only hinges to her are from his shoes and their joined hands.
 - At every size, the layout gives each of her feet a place on his toe, which it keeps from beat to beat.
   The shoe that isn't stepping doesn't move across the card.

@@ -15,7 +15,7 @@ pub fn Sizes.new(parent: Millimeters, child: Millimeters) -> Sizes {
   claim max(result.father, result.daughter) == tallest
 
   // Each is to scale, to the nearest half millimeter.
-  claim if is_to_scale(parent, child) {
+  claim if 3 * min(parent, child) >= max(parent, child) {
     (result.daughter * max(parent, child) - tallest * child).abs() * 2 <= max(parent, child)
       and (result.father * max(parent, child) - tallest * parent).abs() * 2 <= max(parent, child)
   }
