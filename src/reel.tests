@@ -2,7 +2,8 @@
 import ./height { Couple, Height, Millimeters }
 import ./titles
 import ./waltz { Beat }
-import ./workbench { Joint }
+import ../test/reader { Fault }
+import ../test/workbench { Joint }
 
 fn printed(parent: Millimeters, child: Millimeters, beat: Beat) -> Text {
   couple = Couple {
@@ -14,7 +15,7 @@ fn printed(parent: Millimeters, child: Millimeters, beat: Beat) -> Text {
 }
 
 fn make_card(parent: Millimeters, child: Millimeters, beat: Beat) {
-  printout = workbench.read(printed(parent, child, beat))
+  printout = workbench.lay_out(reader.read_card(printed(parent, child, beat)))
 
   // It's one piece, and still is if the knife takes 1.2 mm off each side of every line.
   expect printout.count_pieces(0) == 1
@@ -69,7 +70,7 @@ test "so can the cards for a toddler, a grown daughter and the furthest limits" 
 }
 
 test "a fold that's marked the wrong way would be noticed" {
-  var joints = workbench.read(printed(1800, 1050, :one)).joints()
+  var joints = workbench.lay_out(reader.read_card(printed(1800, 1050, :one))).joints()
   floor = joints[0].lower
   expect workbench.fold_up(joints, floor, 1) is not none
   for i in 0..joints.size {
@@ -77,6 +78,23 @@ test "a fold that's marked the wrong way would be noticed" {
     wrong[i].fold.is_valley = not wrong[i].fold.is_valley
     expect workbench.fold_up(wrong, floor, 1) is none
   }
+}
+
+test "ink that would mislead a person would be noticed" {
+  (good, bad, what) = each(
+    (" stroke-linecap=\"round\"", "", "the key's mountain fold is wrong"),
+    (">valley fold<", ">fold<", "the key has no valley fold"),
+    (">cut<", ">mountain fold<", "the key has no cut"),
+    ("dasharray=\"0 1.", "dasharray=\"0 0.", "a black line can't be made out"),
+    ("\"#fff\" stroke-width=\".8\"", "\"none\"", "a black line can't be made out"),
+    ("\"#fff\" stroke-width=\"1.1\"", "\"none\"", "a black line can't be made out"),
+    (
+      "</svg>",
+      "<rect width='20' height='140' fill='#fff'/></svg>",
+      "a black line can't be made out",
+    ),
+  )
+  expect reader.read_card(printed(1800, 1050, :one).replace(good, bad)) fails Fault { what }
 }
 
 test "black is for cuts and folds alone, and everything else is a gray that's well short of it" {

@@ -13,14 +13,23 @@ pub const white = "#fff"
 
 pub data Bounds { left: F64, top: F64, right: F64, bottom: F64 }
 
-pub fn bounds(points: [Point], margin: F64 = 0.0) -> Bounds {
+pub fn bounds(points: [Point]) -> Bounds {
   var box = Bounds { left: points[0].x, top: points[0].y, right: points[0].x, bottom: points[0].y }
   for point in points {
-    (box.left, box.right) = (min(box.left, point.x - margin), max(box.right, point.x + margin))
-    (box.top, box.bottom) = (min(box.top, point.y - margin), max(box.bottom, point.y + margin))
+    (box.left, box.right) = (min(box.left, point.x), max(box.right, point.x))
+    (box.top, box.bottom) = (min(box.top, point.y), max(box.bottom, point.y))
   }
 
   box
+}
+
+pub fn Bounds.widened(self, margin: F64) -> Bounds {
+  Bounds {
+    left: @left - margin,
+    top: @top - margin,
+    right: @right + margin,
+    bottom: @bottom + margin,
+  }
 }
 
 pub fn Bounds.has(self, point: Point) -> Bool {
@@ -189,7 +198,7 @@ fn Page.draw(edit self, points: [Point], style: Style) {
     },
   }
 
-  @marks.push(Mark { points, paint: stroke, bounds: bounds(points, pen.width / 2.0), pen })
+  @marks.push(Mark { points, paint: stroke, bounds: bounds(points).widened(pen.width / 2.0), pen })
 }
 
 fn dashes(points: [Point], pattern: [F64], offset: F64) -> List<(Point, Point)> {

@@ -1,6 +1,8 @@
-// Makes a card as a person would, from nothing but the lines in its SVG. This calls none of the
+// Makes a card as a person would, from nothing but the ink on its page. This calls none of the
 // program's code, so it doesn't share its mistakes. It works in tenths of a millimeter, with y
 // downward from the card's top left corner.
+import ./printer { Point }
+import ./reader
 
 const across = 1501
 const down = 2601
@@ -8,35 +10,23 @@ const down = 2601
 pub data Fold { is_valley: Bool, y: Int, left: Int, right: Int }
 pub data Printout { cuts: List<List<(Int, Int)>>, folds: List<Fold>, crosses: List<(Int, Int)> }
 
-pub fn read(svg: Str) -> Printout {
+pub fn lay_out(card: reader.Card) -> Printout {
   Printout {
-    cuts: paths(svg, "cut"),
-    folds: ["valley", "mountain"].flat_map(class => paths(svg, class).map(ends => Fold {
-      is_valley: class == "valley",
-      y: ends[0].1,
-      left: ends[0].0,
-      right: ends[1].0,
-    })),
-    crosses: paths(svg, "scrap")
-      .map(ends => ((ends[0].0 + ends[1].0) / 2, (ends[0].1 + ends[1].1) / 2)),
+    cuts: card.cuts.map(cut => cut.map(point => in_tenths(card, point))),
+    folds: card.creases.map(crease => {
+      ((left, y), (right, end_y)) = (in_tenths(card, crease.from), in_tenths(card, crease.to))
+      if y != end_y { panic("a fold is parallel to the gutter") }
+      Fold { is_valley: crease.is_valley, y, left, right }
+    }),
+    crosses: card.crosses.map(point => in_tenths(card, point)),
   }
 }
 
-fn paths(svg: Str, class: Str) -> List<List<(Int, Int)>> {
-  var found = List<List<(Int, Int)>>()
-  for element in svg.split_text("class=\"{class}\" d=\"M").list()[1..] {
-    for line in element.cut('"').0.split('M') { found.push(line.words().map(read_point)) }
-  }
-
-  found
-}
-
-fn read_point(text: Str) -> (Int, Int) {
-  [x, y] = text.split(',').map(
-    part => ((part.to_float() else panic("a number")) * 10.0).round().to_int()
-      else panic("a finite number")
-  ) else panic("a point")
-  (x, y + down / 2)
+fn in_tenths(card: reader.Card, point: Point) -> (Int, Int) {
+  [x, y] = [point.x - card.frame.left, point.y - card.frame.top].map(
+    mm => (mm * 10.0).round().to_int() else panic("a finite number")
+  ) else panic("two numbers")
+  (x, y)
 }
 
 // What's at each point: 0 for the knife's line, or else the number of a region.
