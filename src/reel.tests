@@ -2,16 +2,21 @@
 import ./height { Couple, Height, Millimeters }
 import ./titles
 import ./waltz { Beat }
+import ../test/printer { Bounds }
 import ../test/reader { Fault }
 import ../test/workbench { Joint }
 
-fn printed(parent: Millimeters, child: Millimeters, beat: Beat) -> Text {
+fn card_for(parent: Millimeters, child: Millimeters, beat: Beat) -> Card {
   couple = Couple {
     parent: Height { millimeters: parent, units: :metric },
     child: Height { millimeters: child, units: :metric },
   }
 
-  strip([card.new(couple, beat, titles.compose("May I have this dance?")[Int(beat)])])
+  card.new(couple, beat, titles.compose("May I have this dance?")[Int(beat)])
+}
+
+fn printed(parent: Millimeters, child: Millimeters, beat: Beat) -> Text {
+  strip([card_for(parent, child, beat)])
 }
 
 fn make_card(parent: Millimeters, child: Millimeters, beat: Beat) {
@@ -67,6 +72,34 @@ test "so can the cards for a toddler, a grown daughter and the furthest limits" 
   set_time_limit(120s)
   (parent, child) = each((1950, 750), (1700, 1700), (1500, 1900), (3000, 300), (300, 3000))
   make_card(parent, child, each(Beat.one, Beat.three))
+}
+
+test "the strip is the six cards, edge to edge and in order, each as it's printed alone" {
+  set_time_limit(120s)
+  cards = Beat.all.map(beat => card_for(1800, 1050, beat))
+  in_strip = reader.read_cards(strip(cards))
+  expect in_strip.map(one => one.frame)
+    == [5.0, 155.0, 305.0, 455.0, 605.0, 755.0].map(left => Bounds {
+      left,
+      top: 5.0,
+      right: left + 150.0,
+      bottom: 265.0,
+    })
+
+  for i, one in in_strip {
+    alone = reader.read_card(strip(cards[i..i + 1]))
+    expect workbench.lay_out(one) == workbench.lay_out(alone)
+    expect one.page.labels.map(label => label.words) == alone.page.labels.map(label => label.words)
+  }
+}
+
+test "a card that's out of place in the strip would be noticed" {
+  svg = strip([card_for(1800, 1050, :one), card_for(1800, 1050, :two)])
+  (place, what) = each(
+    ("translate(154 135)", "two cards overlap"),
+    ("translate(155 140)", "a card is where a printer can't reach"),
+  )
+  expect reader.read_cards(svg.replace("translate(155 135)", place)) fails Fault { what }
 }
 
 test "a fold that's marked the wrong way would be noticed" {

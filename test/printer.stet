@@ -36,6 +36,10 @@ pub fn Bounds.has(self, point: Point) -> Bool {
   @left <= point.x <= @right and @top <= point.y <= @bottom
 }
 
+pub fn Bounds.holds(self, inner: Bounds) -> Bool {
+  @has(at(inner.left, inner.top)) and @has(at(inner.right, inner.bottom))
+}
+
 pub fn Bounds.overlaps(self, other: Bounds) -> Bool {
   @left < other.right and other.left < @right and @top < other.bottom and other.top < @bottom
 }

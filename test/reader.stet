@@ -19,10 +19,29 @@ pub data Card {
   crosses: List<Point>,
 }
 
-pub fn read_card(svg: Str) -> Card {
+// The cards on a page, from left to right.
+pub fn read_cards(svg: Str) -> List<Card> {
   page = printer.print(svg)
-  edge = page.marks.first_where(is_edge) else fail Fault { what: "there's no card" }
-  read(page, printer.bounds(edge.points))
+  paper = printer.bounds([at(0.0, 0.0), page.size])
+  frames = page.marks.filter(is_edge).map(edge => printer.bounds(edge.points))
+  for i, frame in frames {
+    check(paper.holds(frame.widened(4.0)), "a card is where a printer can't reach")
+    check(not frames[..i].any(other => other.overlaps(frame)), "two cards overlap")
+  }
+
+  for mark in page.marks {
+    check(
+      frames.any(frame => frame.widened(1.0).holds(mark.bounds)) or mark.paint == white,
+      "there's ink that's on no one card",
+    )
+  }
+
+  frames.sorted_by(frame => frame.left).map(frame => read(page, frame))
+}
+
+pub fn read_card(svg: Str) -> Card {
+  [card] = read_cards(svg) else fail Fault { what: "there isn't just one card" }
+  card
 }
 
 fn is_edge(mark: Mark) -> Bool {
@@ -34,7 +53,8 @@ fn read(whole: Page, frame: Bounds) -> Card {
   check_key(page)
   var card = Card { frame, page, cuts: [], creases: [], crosses: crosses(page) }
   for mark in page.marks {
-    if mark.paint != black { continue }
+    // The edges of the cards on each side are near, but aren't this one's.
+    if mark.paint != black or not frame.widened(0.5).holds(mark.bounds) { continue }
     match look(page, mark) else fail Fault { what: "a black line can't be made out" } {
       :solid => card.cuts.push(mark.points)
       :dotted =>

@@ -23,10 +23,13 @@ pub fn lay_out(card: reader.Card) -> Printout {
 }
 
 fn in_tenths(card: reader.Card, point: Point) -> (Int, Int) {
-  [x, y] = [point.x - card.frame.left, point.y - card.frame.top].map(
-    mm => (mm * 10.0).round().to_int() else panic("a finite number")
-  ) else panic("two numbers")
-  (x, y)
+  (tenths(point.x - card.frame.left), tenths(point.y - card.frame.top))
+}
+
+// This goes by way of hundredths, so that a tie rounds the same way wherever the card is on a page.
+fn tenths(mm: F64) -> Int {
+  hundredths = (mm * 100.0).round().to_int() else panic("a finite number")
+  (hundredths + 5).floor_div(10)
 }
 
 // What's at each point: 0 for the knife's line, or else the number of a region.
