@@ -2,9 +2,10 @@
 import ./height { Couple, Height, Millimeters }
 import ./titles
 import ./waltz { Beat }
+import ../test/maker
 import ../test/printer { Bounds }
 import ../test/reader { Fault }
-import ../test/workbench { Joint }
+import ../test/workbench
 
 fn card_for(parent: Millimeters, child: Millimeters, beat: Beat) -> Card {
   couple = Couple {
@@ -20,47 +21,7 @@ fn printed(parent: Millimeters, child: Millimeters, beat: Beat) -> Text {
 }
 
 fn make_card(parent: Millimeters, child: Millimeters, beat: Beat) {
-  printout = workbench.lay_out(reader.read_card(printed(parent, child, beat)))
-
-  // It's one piece, and still is if the knife takes 1.2 mm off each side of every line.
-  expect printout.count_pieces(0) == 1
-  expect printout.count_pieces(12) == 1
-
-  joints = printout.joints()
-  gutter = joints.first_where(joint => joint.fold.left == 0) else panic("a gutter")
-  (wall, floor) = (gutter.upper, gutter.lower)
-  shut = workbench.fold_up(joints, floor, 2) else panic("it tears when it's shut")
-  open = workbench.fold_up(joints, floor, 1) else panic("it tears when it's open")
-  expect open.size == 9 and open[wall].at(0) == (0, 1300)
-  for joint in joints {
-    (depth, height) = open[joint.upper].at(joint.fold.y)
-    expect depth >= 0 and height >= 0
-    expect 0 <= shut[joint.upper].at(joint.fold.y).0 <= 1300
-  }
-
-  // He's the upright that's nearest to the wall, and she's the one that doesn't touch the floor.
-  uprights = open.keys().filter(panel => open[panel].way == (0, -1) and panel != wall)
-  him = uprights.min_by(panel => open[panel].origin.0) else panic("a father")
-  [her] =
-    uprights.filter(panel => not neighbors(joints, panel).has(floor)) else panic("one daughter")
-  expect neighbors(joints, him).has(floor)
-  expect neighbors(joints, her).size == 3
-  for link in neighbors(joints, her) {
-    expect neighbors(joints, link).has(him) and link != floor and link != wall
-  }
-
-  // The lowest of the three is his shoes, 3 mm off the floor.
-  expect neighbors(joints, her).map(link => open[link].origin.1).min() == 30
-}
-
-fn neighbors(joints: [Joint], panel: i32) -> List<i32> {
-  var found = List<i32>()
-  for joint in joints {
-    if joint.upper == panel { _ = found.push_unique(joint.lower) }
-    if joint.lower == panel { _ = found.push_unique(joint.upper) }
-  }
-
-  found
+  expect maker.make(reader.read_card(printed(parent, child, beat))) succeeds
 }
 
 test "a five-year-old's six cards can be cut and folded" {
@@ -111,6 +72,27 @@ test "a fold that's marked the wrong way would be noticed" {
     wrong[i].fold.is_valley = not wrong[i].fold.is_valley
     expect workbench.fold_up(wrong, floor, 1) is none
   }
+}
+
+test "a missing cut, cross or fold would be noticed" {
+  set_time_limit(120s)
+  var spoiled = reader.read_card(printed(1800, 1050, :one))
+  what = match each("cut", "cross", "fold") {
+    "cut" => {
+      _ = spoiled.cuts.remove(0)
+      "it tears"
+    }
+    "cross" => {
+      _ = spoiled.crosses.remove(0)
+      "it falls into pieces"
+    }
+    else => {
+      _ = spoiled.creases.pop()
+      "it tears"
+    }
+  }
+
+  expect maker.make(spoiled) fails Fault { what }
 }
 
 test "ink that would mislead a person would be noticed" {

@@ -1,0 +1,42 @@
+// Prints every card that there is, and has the maker cut and fold it. Run it with
+// `stet run slow/every_card.stet` after changing how the dancers are posed, drawn or cut.
+import cores
+import ../src/card
+import ../src/height { Couple, Height }
+import ../src/reel
+import ../src/titles
+import ../src/waltz { Beat }
+import ../test/maker
+import ../test/reader
+
+// With the taller dancer at 180 cm, each centimeter of the other's height is one size on paper.
+type Centimeters = Int where 60 <= it <= 180
+
+fn find_fault(parent: Centimeters, child: Centimeters, beat: Beat) -> Text? {
+  couple = Couple {
+    parent: Height { millimeters: 10 * parent, units: :metric },
+    child: Height { millimeters: 10 * child, units: :metric },
+  }
+
+  svg = reel.strip([card.new(couple, beat, titles.Title { lines: ["Waltz"], size: 15.0 })])
+  maker.make(reader.read_card(svg)) catch fault {
+    return "{parent} {child} --card {beat.number()}: {fault.what}"
+  }
+
+  none
+}
+
+fn main() -> u8 {
+  var cards = List<(Centimeters, Centimeters, Beat)>()
+  for beat in Beat.all {
+    for shorter in 60..=180 { cards.push((180, shorter, beat)) }
+    for shorter in 60..180 { cards.push((shorter, 180, beat)) }
+  }
+
+  faults = cores
+    .map(cards, ((parent, child, beat)) => find_fault(parent, child, beat))
+    .filter_map(fault => fault)
+  for fault in faults { Console.print(fault) }
+  Console.print("{faults.size} of {cards.size} cards are faulty")
+  if faults.is_empty() { 0 } else { 1 }
+}

@@ -1,0 +1,56 @@
+// Makes a printed card on the workbench, and holds it to the rules in NOTES.md.
+import ./reader { Card, Fault, check }
+import ./workbench { Joint }
+
+pub fn make(card: Card) {
+  printout = workbench.lay_out(card)
+
+  // It's one piece, and still is if the knife takes 1.2 mm off each side of every line.
+  check(printout.count_pieces(0) == 1, "it falls into pieces")
+  check(printout.count_pieces(12) == 1, "it has a thin neck")
+
+  joints = printout.joints()
+  gutter = joints.first_where(joint => joint.fold.left == 0) else fail Fault { what: "no gutter" }
+  (wall, floor) = (gutter.upper, gutter.lower)
+  (some(shut), some(open)) = (
+    workbench.fold_up(joints, floor, 2),
+    workbench.fold_up(joints, floor, 1),
+  ) else fail Fault { what: "it tears" }
+  check(open.size == 9, "it hasn't nine faces")
+  check(open[wall].at(0) == (0, 1300), "it doesn't open square")
+  for joint in joints {
+    (depth, height) = open[joint.upper].at(joint.fold.y)
+    check(depth >= 0 and height >= 0, "it passes through its cover")
+    check(0 <= shut[joint.upper].at(joint.fold.y).0 <= 1300, "it pokes out when it's shut")
+  }
+
+  // He's the upright that's nearest to the wall, and she's the one that doesn't touch the floor.
+  uprights = open.keys().filter(panel => open[panel].way == (0, -1) and panel != wall)
+  him = uprights.min_by(panel => open[panel].origin.0) else fail Fault { what: "there's no father" }
+  [her] = uprights.filter(panel => not neighbors(joints, panel).has(floor))
+    else fail Fault { what: "there isn't one daughter" }
+  check(neighbors(joints, him).has(floor), "he doesn't stand on the floor")
+  check(neighbors(joints, her).size == 3, "she isn't held in three places")
+  for link in neighbors(joints, her) {
+    check(
+      neighbors(joints, link).has(him) and link != floor and link != wall,
+      "something other than him holds her up",
+    )
+  }
+
+  // The lowest of the three is his shoes, 3 mm off the floor.
+  check(
+    neighbors(joints, her).map(link => open[link].origin.1).min() == 30,
+    "she isn't on his shoes",
+  )
+}
+
+fn neighbors(joints: [Joint], panel: i32) -> List<i32> {
+  var found = List<i32>()
+  for joint in joints {
+    if joint.upper == panel { _ = found.push_unique(joint.lower) }
+    if joint.lower == panel { _ = found.push_unique(joint.upper) }
+  }
+
+  found
+}
