@@ -1,5 +1,5 @@
-// Prints every card that there is, and has the maker cut and fold it. Run it with
-// `stet run slow/every_card.stet` after changing how the dancers are posed, drawn or cut.
+// Prints every card that there is, and has the maker cut and fold it. It takes a few minutes.
+// Run it with `stet run slow/every_card.stet` after changing how anything is posed, drawn or cut.
 import cores
 import ../src/card
 import ../src/height { Couple, Height }

@@ -62,20 +62,23 @@ fn blocked_by(lines: [List<(Int, Int)>], radius: Int) -> List<Bool> {
   blocked
 }
 
-// Numbers the regions from 1, and returns their areas too. The card's edge is a cut, so no region
-// reaches the end of a row.
+// Numbers the regions from 1, a stretch of a row at a time, and returns their areas too. The card's
+// edge is a cut, so no region reaches the end of a row.
 fn flood(blocked: [Bool]) -> (Regions, List<Int>) {
   var regions = List.filled(blocked.size, i32(0)), areas: List<Int> = [0]
   for start in 0..blocked.size {
     if blocked[start] or regions[start] != 0 { continue }
     var waiting: List<Int> = [start], area = 0
-    regions[start] = i32(areas.size)
     while waiting.pop() is some(point) {
-      area += 1
-      for next in [point - 1, point + 1, point - across, point + across] {
-        if not blocked[next] and regions[next] == 0 {
-          regions[next] = i32(areas.size)
-          waiting.push(next)
+      if regions[point] != 0 { continue }
+      var left = point, right = point + 1
+      while not blocked[left - 1] { left -= 1 }
+      while not blocked[right] { right += 1 }
+      regions[left..right].fill(i32(areas.size))
+      area += right - left
+      for row in [-across, across] {
+        for next in left + row..right + row {
+          if not blocked[next] and (next == left + row or blocked[next - 1]) { waiting.push(next) }
         }
       }
     }
@@ -89,11 +92,12 @@ fn flood(blocked: [Bool]) -> (Regions, List<Int>) {
 // Cuts with a blade that takes off `kerf` on each side, throws away the scraps, and counts what's
 // left. A crumb of a few points is an artifact of the raster, where two lines meet at a slant.
 pub fn Printout.count_pieces(self, kerf: Int) -> Int {
-  (whole, _) = flood(blocked_by(@cuts, 0))
-  scraps = @crosses.map(((x, y)) => whole[index(x, y)])
+  (whole, areas) = flood(blocked_by(@cuts, 0))
+  var is_scrap = List.filled(areas.size, false)
+  for (x, y) in @crosses { is_scrap[whole[index(x, y)]] = true }
   var blocked = blocked_by(@cuts, kerf)
   for point, region in whole {
-    if scraps.has(region) { blocked[point] = true }
+    if is_scrap[region] { blocked[point] = true }
   }
 
   flood(blocked).1.count(area => area > crumb)
