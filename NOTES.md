@@ -24,7 +24,6 @@
 
 ## Other rules
 - A height outside 30 cm to 3 m is refused, as it must have the wrong unit.
-- The taller dancer is always drawn at the same size, 90 mm, so she grows from year to year.
 - His step forward is a sixth of his height, or 4/15 of hers if that's less. His step aside is three
   quarters of that.
 - The distance that she's carried is that of the point between her feet, in the parent's units.

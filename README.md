@@ -17,6 +17,13 @@ of silent film, with your words as its titles and a diagram of how far she's bee
 - The whole strip is 91 by 27 cm. `--card N` draws one card, which fits on A4 or Letter.
 - `--preview` shows the cards standing open. Without `-o`, the SVG goes to standard output.
 
+## How near to scale
+The taller dancer has a stature of 90 mm, and the other's is in proportion, but at least 30 mm. They
+bend, bow and reach, so the figures differ from those statures:
+- The top of her head is within 3 mm of hers, measured from his shoes, and rises as she grows.
+- A small child's raised hand is higher than her head, and up to 7.5 mm over her stature.
+- The top of his hat is from 6.5 mm under his stature, when he bows to a toddler, to 9 mm over it.
+
 ## Making a card
 
 1. Print it at 100% on thin card, of about 160 g/m².
@@ -33,7 +40,8 @@ of silent film, with your words as its titles and a diagram of how far she's bee
 - The design's only hinges to her are from his shoes and their joined hands.
 - At every size, the layout gives each of her feet a place on his toe, which it keeps from beat to beat.
   The shoe that isn't stepping doesn't move across the card.
-- The dancers' sizes are to scale, to half a millimeter, unless one is under a third of the other.
+- The statures that the dancers are posed from are to scale, to half a millimeter, unless one is under
+  a third of the other. The figures that are cut are only near to scale, and that's only tested.
 - Each step's length in paces is the distance that the foot moves. Turning that into centimeters is
   only tested.
 - Sharing words evenly loses, repeats and reorders none. Slashes and line breaks are only tested.

@@ -19,7 +19,7 @@ fn find_fault(parent: Centimeters, child: Centimeters, beat: Beat) -> Text? {
   }
 
   svg = reel.strip([card.new(couple, beat, titles.Title { lines: ["Waltz"], size: 15.0 })])
-  maker.make(reader.read_card(svg)) catch fault {
+  maker.make(reader.read_card(svg)).check_scale(parent, child) catch fault {
     return "{parent} {child} --card {beat.number()}: {fault.what}"
   }
 

@@ -21,7 +21,8 @@ fn printed(parent: Millimeters, child: Millimeters, beat: Beat) -> Text {
 }
 
 fn make_card(parent: Millimeters, child: Millimeters, beat: Beat) {
-  expect maker.make(reader.read_card(printed(parent, child, beat))) succeeds
+  figures = maker.make(reader.read_card(printed(parent, child, beat)))
+  expect figures.check_scale(parent, child) succeeds
 }
 
 test "a five-year-old's six cards can be cut and folded" {
@@ -33,6 +34,13 @@ test "so can the cards for a toddler, a grown daughter and the furthest limits" 
   set_time_limit(120s)
   (parent, child) = each((1950, 750), (1700, 1700), (1500, 1900), (3000, 300), (300, 3000))
   make_card(parent, child, each(Beat.one, Beat.three))
+}
+
+test "a small child's raised hand is cut well above her height to scale" {
+  (child, to_scale, cut) = each((750, 37.5, 43.4), (600, 30.0, 36.8))
+  figures = maker.make(reader.read_card(printed(1800, child, :six)))
+  expect figures.her_top == cut and figures.her_upper_hand == cut and cut > to_scale + 5.0
+  expect figures.check_scale(child, 1800) fails Fault { .. }
 }
 
 test "the strip is the six cards, edge to edge and in order, each as it's printed alone" {

@@ -2,7 +2,11 @@
 import ./reader { Card, Fault, check }
 import ./workbench { Joint }
 
-pub fn make(card: Card) {
+// The figures in an open card, in millimeters. He's measured from the floor, and she from his
+// shoes.
+pub data Figures { his_hat: F64, her_top: F64, her_upper_hand: F64 }
+
+pub fn make(card: Card) -> Figures {
   printout = workbench.lay_out(card)
 
   // It's one piece, and still is if the knife takes 1.2 mm off each side of every line.
@@ -42,6 +46,29 @@ pub fn make(card: Card) {
   check(
     neighbors(joints, her).map(link => open[link].origin.1).min() == 30,
     "she isn't on his shoes",
+  )
+
+  [hat] = neighbors(joints, him)
+      .filter(panel => panel != floor and neighbors(joints, wall).has(panel))
+    else fail Fault { what: "he isn't held up by one strap" }
+  soles = joints.first_where(joint => joint.upper == her) else panic("she's on his shoes")
+  hand = neighbors(joints, her).map(link => open[link].origin.1).max() else panic("she has three")
+  Figures {
+    his_hat: F64(open[hat].origin.1) / 10.0,
+    her_top: F64(open[her].at(soles.top).1 - 30) / 10.0,
+    her_upper_hand: F64(hand - 30) / 10.0,
+  }
+}
+
+// How near to scale the cut figures are, as README.md has it. The heights can be in any one unit.
+pub fn Figures.check_scale(self, parent: Int, child: Int) {
+  [his, hers] = [parent, child].map(own => max(90.0 * F64(own) / F64(max(parent, child)), 30.0))
+    else panic("there are two")
+  check(his - 6.5 <= @his_hat <= his + 9.0, "his hat is at {@his_hat} mm, for a height of {his}")
+  is_hand_highest = @her_top - @her_upper_hand <= 0.5
+  check(
+    hers - 3.0 <= @her_top <= hers + if is_hand_highest { 7.5 } else { 3.0 },
+    "her top is at {@her_top} mm, for a height of {hers}",
   )
 }
 

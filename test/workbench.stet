@@ -62,10 +62,13 @@ fn blocked_by(lines: [List<(Int, Int)>], radius: Int) -> List<Bool> {
   blocked
 }
 
-// Numbers the regions from 1, a stretch of a row at a time, and returns their areas too. The card's
-// edge is a cut, so no region reaches the end of a row.
-fn flood(blocked: [Bool]) -> (Regions, List<Int>) {
-  var regions = List.filled(blocked.size, i32(0)), areas: List<Int> = [0]
+data Region { top: Int, area: Int }
+
+// Numbers the regions from 1, a stretch of a row at a time, and measures them too. The card's edge
+// is a cut, so no region reaches the end of a row.
+fn flood(blocked: [Bool]) -> (Regions, List<Region>) {
+  var regions = List.filled(blocked.size, i32(0))
+  var found: List<Region> = [Region { top: 0, area: 0 }]
   for start in 0..blocked.size {
     if blocked[start] or regions[start] != 0 { continue }
     var waiting: List<Int> = [start], area = 0
@@ -74,7 +77,7 @@ fn flood(blocked: [Bool]) -> (Regions, List<Int>) {
       var left = point, right = point + 1
       while not blocked[left - 1] { left -= 1 }
       while not blocked[right] { right += 1 }
-      regions[left..right].fill(i32(areas.size))
+      regions[left..right].fill(i32(found.size))
       area += right - left
       for row in [-across, across] {
         for next in left + row..right + row {
@@ -83,24 +86,24 @@ fn flood(blocked: [Bool]) -> (Regions, List<Int>) {
       }
     }
 
-    areas.push(area)
+    found.push(Region { top: start / across, area })
   }
 
-  (regions, areas)
+  (regions, found)
 }
 
 // Cuts with a blade that takes off `kerf` on each side, throws away the scraps, and counts what's
 // left. A crumb of a few points is an artifact of the raster, where two lines meet at a slant.
 pub fn Printout.count_pieces(self, kerf: Int) -> Int {
-  (whole, areas) = flood(blocked_by(@cuts, 0))
-  var is_scrap = List.filled(areas.size, false)
+  (whole, found) = flood(blocked_by(@cuts, 0))
+  var is_scrap = List.filled(found.size, false)
   for (x, y) in @crosses { is_scrap[whole[index(x, y)]] = true }
   var blocked = blocked_by(@cuts, kerf)
   for point, region in whole {
     if is_scrap[region] { blocked[point] = true }
   }
 
-  flood(blocked).1.count(area => area > crumb)
+  flood(blocked).1.count(region => region.area > crumb)
 }
 
 const crumb = 4
@@ -111,12 +114,12 @@ pub data Placing { origin: (Int, Int), way: (Int, Int) }
 
 pub fn Placing.at(self, y: Int) -> (Int, Int) { (@origin.0 + @way.0 * y, @origin.1 + @way.1 * y) }
 
-// A fold, and the panels above and below it on the sheet.
-pub data Joint { fold: Fold, upper: i32, lower: i32 }
+// A fold, and the panels above and below it on the sheet. The upper one reaches as far as `top`.
+pub data Joint { fold: Fold, upper: i32, lower: i32, top: Int }
 
 pub fn Printout.joints(self) -> List<Joint> {
   creases = @folds.map(fold => copy [(fold.left, fold.y), (fold.right, fold.y)][..])
-  (panels, _) = flood(blocked_by(@cuts + creases, 0))
+  (panels, found) = flood(blocked_by(@cuts + creases, 0))
   @folds.map(fold => {
     // A cut may run close beside part of a fold, so this looks for a place that's clear.
     xs = List
@@ -124,7 +127,10 @@ pub fn Printout.joints(self) -> List<Joint> {
       .sorted_by(x => (2 * x - fold.left - fold.right).abs())
     x = xs.first_where(x => panels[index(x, fold.y - 1)] != 0 and panels[index(x, fold.y + 1)] != 0)
       else panic("a fold has paper on both sides")
-    Joint { fold, upper: panels[index(x, fold.y - 1)], lower: panels[index(x, fold.y + 1)] }
+    (upper, lower) = (panels[index(x, fold.y - 1)], panels[index(x, fold.y + 1)])
+
+    // The knife's own line is a point thick.
+    Joint { fold, upper, lower, top: found[upper].top - 1 }
   })
 }
 
