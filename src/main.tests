@@ -1,6 +1,9 @@
 // These tests run the real main on a simulated machine.
 import server/scenarios { CommandResult, read_file, run_command }
 import ./xml_rules { is_well_formed }
+import ../test/maker
+import ../test/printer { Bounds }
+import ../test/reader
 
 fn with_tool(scene: fn()) { scenarios.run(main, autostart: false, scene) }
 
@@ -12,6 +15,67 @@ test "prints six cards as one SVG, or saves them" with scenarios {
     expect is_well_formed(printed.stdout)
     expect run_command("1.8m 105cm -o cards.svg") == CommandResult {}
     expect read_file("cards.svg") == printed.stdout
+  })
+}
+
+// The lines that can be read in an area of a card, from the top down.
+fn words_in(one: reader.Card, left: F64, top: F64, right: F64, bottom: F64) -> List<Text> {
+  area = Bounds { left: one.frame.left + left, top, right: one.frame.left + right, bottom }
+  one.page.around(area).labels.sorted_by(label => label.anchor.y).map(label => label.words)
+}
+
+fn title_of(one: reader.Card) -> List<Text> { words_in(one, 20.0, 186.0, 130.0, 217.0) }
+
+fn diagram_of(one: reader.Card) -> List<Text> { words_in(one, 4.0, 224.0, 112.0, 253.0) }
+
+test "the first height is his and the second is hers, in paper and in print" with scenarios {
+  set_time_limit(120s)
+  (typed, parent, child, carried, heights) = each(
+    ("180 105", 180, 105, "Carried 84 cm", "Papa 180 cm · his partner 105 cm"),
+    ("105 180", 105, 180, "Carried 53 cm", "Papa 105 cm · his partner 180 cm"),
+    ("6ft 127", 72, 50, "Carried 3 ft 0 in", "Papa 6 ft 0 in · his partner 127 cm"),
+    ("200 50", 200, 50, "Carried 40 cm", "Papa 200 cm · his partner 50 cm"),
+  )
+  with_tool(() => {
+    one = reader.read_card(run_command("{typed} --card 6").stdout)
+    expect maker.make(one).check_scale(parent, child) succeeds
+    expect diagram_of(one).has(carried) and diagram_of(one).has(heights)
+  })
+}
+
+test "the strip reads from left to right and from the top down" with scenarios {
+  set_time_limit(120s)
+  with_tool(() => {
+    words = "One evening, when the gramophone was wound / May I? / / Round / and round / Again!"
+    cards = reader.read_cards(run_command("180 120 {words}").stdout)
+    expect cards.map(one => title_of(one).join("|")) == [
+      "One evening, when the|gramophone was wound",
+      "May I?",
+      "three…",
+      "Round",
+      "and round",
+      "Again!",
+    ]
+    expect cards.map(one => diagram_of(one)[..2].join("|")) == [
+      "1 · left foot forward|Carried 15 cm",
+      "2 · right foot aside|Carried 34 cm",
+      "3 · left foot closes|Carried 45 cm",
+      "4 · right foot back|Carried 60 cm",
+      "5 · left foot aside|Carried 79 cm",
+      "6 · right foot closes|Carried 90 cm",
+    ]
+  })
+}
+
+test "a card that's full of words shows them all, inside its border" with scenarios {
+  with_tool(() => {
+    words = List.filled_by(100, i => "{100 + i}").join(" ")
+    one = reader.read_card(run_command("180 105 / {words} --card 6").stdout)
+    expect title_of(one).size == 6 and title_of(one).join(" ") == words
+    lines = one.page.labels.filter(label => title_of(one).has(label.words))
+    for i in 1..lines.size {
+      expect lines[i].anchor.y - lines[i - 1].anchor.y >= lines[i].size
+    }
   })
 }
 

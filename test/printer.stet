@@ -53,7 +53,8 @@ pub data Mark { points: List<Point>, paint: Text, pen: Pen?, bounds: Bounds }
 // `anchor` is on the baseline.
 pub data Label { words: Text, anchor: Point, size: F64, paint: Text }
 
-// Later marks cover earlier ones. The shapes of letters aren't modeled.
+// Later marks cover earlier ones. Letters have no shapes here, so a label is left out if its anchor
+// has been painted over, or is on its own color.
 pub data Page { size: Point, marks: List<Mark>, labels: List<Label> }
 
 // The position in `marks` of the one that shows at a point.
@@ -109,6 +110,7 @@ const known_attributes = """
 pub fn print(svg: Str) -> Page {
   var page = Page { size: at(0.0, 0.0), marks: [], labels: [] }, is_in_defs = false
   var open: List<Style> = [Style { values: Map(), origin: at(0.0, 0.0) }]
+  var written = List<(Label, Int)>()  // With how many marks came before each.
   for piece in svg.split('<').list()[1..] {
     (tag, some(content)) = piece.cut('>') else panic("a tag is closed")
     if tag is "defs" | "/defs" { is_in_defs = tag == "defs" }
@@ -132,16 +134,26 @@ pub fn print(svg: Str) -> Page {
         points = path.trim_suffix("Z").words().map(word => style.origin + read_point(word, ','))
         page.draw(if path.ends_with("Z") { points + points[..1] } else { points }, style)
       }
-      "text" => page.labels.push(Label {
-        words: unescape(content),
-        anchor: style.corner(),
-        size: style.number("font-size"),
-        paint: style.text("fill", black),
-      })
+      "text" => written.push(
+        (
+          Label {
+            words: unescape(content),
+            anchor: style.corner(),
+            size: style.number("font-size"),
+            paint: style.text("fill", black),
+          },
+          page.marks.size,
+        )
+      )
       else => panic("the printer doesn't know <{name}>")
     }
 
     if not tag.ends_with("/") { open.push(style) }
+  }
+
+  for (label, marks_before) in written {
+    is_on_top = (page.mark_at(label.anchor) else -1) < marks_before
+    if is_on_top and page.paint_at(label.anchor) != label.paint { page.labels.push(label) }
   }
 
   page

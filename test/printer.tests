@@ -37,3 +37,11 @@ test "a definition isn't drawn, and words are read as they're shown" {
   expect printed.labels
     == [Label { words: "A & <b>", anchor: at(1.0, 2.0), size: 3.0, paint: black }]
 }
+
+test "words can't be read under paint, or on their own color" {
+  (words, box) =
+    (`<text x="1" y="2" fill="#666">a</text>`, `<rect width="9" height="9" fill="#aaa"/>`)
+  expect page(box + words).labels.size == 1
+  expect page(words + box).labels.is_empty()
+  expect page(box.replace("#aaa", "#666") + words).labels.is_empty()
+}
