@@ -10,7 +10,8 @@
   still uses the true heights.
 - **May his two shoes share one fold?** The dancers are seen from the side, so that both faces and
   all four arms show. In one sheet, their legs can't then cross. So his shoes are long, overlap and
-  pop up as one step, with each of her feet on its own shoe's toe.
+  pop up as one step. The picture shows each of her feet on its own shoe's toe, even where that
+  means painting the far toe over the tip of the near one.
 
 ## Rules that must always hold
 1. Every card stays in one piece.

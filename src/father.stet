@@ -2,7 +2,7 @@
 import ./ink { Mark, Picture, Tone }
 import ./pose { Dancer, Limb, Pose }
 import ./shapes { Axes, at, limb }
-import ./stage { Footing, Span, to_mm }
+import ./stage { Footing, Span, Stance, to_mm }
 
 pub fn picture(posed: Pose) -> Picture {
   him = posed.father
@@ -11,6 +11,7 @@ pub fn picture(posed: Pose) -> Picture {
     + shoe(posed.stance.left, floor, :pewter)
     + leg(him, him.far_leg, :hatched)
     + shoe(posed.stance.right, floor, :slate)
+    + far_toe(posed.stance, floor, :pewter)
     + leg(him, him.near_leg, :pinstriped)
     + coat(him, posed.swing)
     + head(him.trunk.head)
@@ -32,9 +33,23 @@ fn shoe(footing: Footing, floor: F64, leather: Tone) -> Picture {
     :wash(axes.circle(2.2, 1.9, 0.35), :slate),
     :wash(axes.circle(3.7, 0.7, 0.35), :slate),
     :line(axes.points("13,-1.2 12.2,-3.6 12.6,-6.4"), :silver, 0.25),
-    :line(axes.points("15,-5.5 21,-5.5"), :silver, 0.6),
+    shine(axes),
   ]
 }
+
+// When his feet are close, the near shoe would hide the toe that her far foot stands on. So that
+// toe is painted again, on top. It's not a patch, since it adds no paper.
+fn far_toe(stance: Stance, floor: F64, leather: Tone) -> Picture {
+  axes = Axes(at(to_mm(stance.left.ankle), floor), 1.0, 0.0, 1.0)
+
+  // It starts where her far foot comes into view.
+  start = to_mm(max(stance.left.her_foot.left, stance.right.her_foot.right))
+  back = Axes(at(start, floor), 1.0, 0.0, 1.0).points("0,-1! 0,-5.5 -1.4,-7!")
+  toe = shapes.rounded(back + axes.points("22,-7! 24.2,-5.5 23.6,-1 19,-1"))
+  [:wash(toe, leather), shine(axes)]
+}
+
+fn shine(shoe_axes: Axes) -> Mark { :line(shoe_axes.points("17.6,-5.5 21,-5.5"), :silver, 0.6) }
 
 fn leg(him: Dancer, bones: Limb, cloth: Tone) -> Picture {
   (hip, knee, cuff) = (1.5 + 0.048 * him.stature, 1.6 + 0.026 * him.stature, 3.1)

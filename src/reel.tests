@@ -1,5 +1,6 @@
 // The rules in NOTES.md, tried on the finished SVG.
 import ./height { Couple, Height, Millimeters }
+import ./stage
 import ./titles
 import ./waltz { Beat }
 import ../test/maker
@@ -101,6 +102,16 @@ test "a missing cut, cross or fold would be noticed" {
   }
 
   expect maker.make(spoiled) fails Fault { what }
+}
+
+test "a foot that's printed on the wrong shoe would be noticed" {
+  closed = card_for(1800, 1050, :three)
+  var spoiled = reader.read_card(strip([closed]))
+  soles = 135.0 - stage.to_mm(closed.pose.frame.level(:soles))
+  far_toe = spoiled.page.marks.find_last_where(mark => mark.bounds.bottom.is_near(soles, 0.01))
+    else panic("the far toe is the last thing that's drawn down to his soles")
+  _ = spoiled.page.marks.remove(far_toe)
+  expect maker.make(spoiled) fails Fault { what: "her foot isn't on just one shoe" }
 }
 
 test "ink that would mislead a person would be noticed" {

@@ -1,4 +1,5 @@
 // Makes a printed card on the workbench, and holds it to the rules in NOTES.md.
+import ./printer { Mark, Page, Point, at, black, white }
 import ./reader { Card, Fault, check }
 import ./workbench { Joint }
 
@@ -52,12 +53,47 @@ pub fn make(card: Card) -> Figures {
       .filter(panel => panel != floor and neighbors(joints, wall).has(panel))
     else fail Fault { what: "he isn't held up by one strap" }
   soles = joints.first_where(joint => joint.upper == her) else panic("she's on his shoes")
+  check_feet(card, soles.fold)
   hand = neighbors(joints, her).map(link => open[link].origin.1).max() else panic("she has three")
   Figures {
     his_hat: F64(open[hat].origin.1) / 10.0,
     her_top: F64(open[her].at(soles.top).1 - 30) / 10.0,
     her_upper_hand: F64(hand - 30) / 10.0,
   }
+}
+
+// His shoes share one fold, so only the picture can put each of her feet on its own shoe. This
+// looks a millimeter above the fold that she stands on for two slippers, and as far below it for
+// the shoes.
+fn check_feet(card: Card, fold: workbench.Fold) {
+  [from, to] = [fold.left, fold.right].map(
+    x => at(card.frame.left + F64(x) / 10.0, card.frame.top + F64(fold.y) / 10.0)
+  ) else panic("a fold has two ends")
+  page = card.page.around(printer.bounds([from, to]).widened(1.5))
+  var shoes = List<Mark>(), places = List<F64>()
+  for sole in reader.along(from, to, 0.1).chunks_by(point => page.mark_at(point - at(0.0, 1.0))) {
+    slipper = page.marks[page.mark_at(sole[0] - at(0.0, 1.0)) else continue]
+    if sole.size < 30 or slipper.paint == white or slipper.paint == black { continue }
+    check(slipper.bounds.bottom.is_near(from.y, 0.02), "her sole isn't on the fold")
+    shoe = shoe_under(page, sole) else fail Fault { what: "her foot isn't on just one shoe" }
+    check(shoe.bounds.right - slipper.bounds.left < 10.0, "her foot isn't on his toe")
+    places.push(slipper.bounds.left - shoe.bounds.left)
+    shoes.push(shoe)
+  }
+
+  check(shoes.size == 2, "she hasn't two feet")
+  check(shoes[0].paint != shoes[1].paint, "her feet seem to be on the same shoe")
+  check(places[0].is_near(places[1], 0.02), "one foot has slid along its shoe")
+}
+
+// The shoe whose leather shows under all of a sole, leaving out a fifth of a millimeter at each
+// end.
+fn shoe_under(page: Page, sole: [Point]) -> Mark? {
+  below = sole[2..sole.size - 2].map(point => point + at(0.0, 1.0))
+  copy page.marks.last_where(mark => {
+    25.0 < mark.bounds.right - mark.bounds.left < 32.0
+      and below.all(point => mark.covers(point) and page.paint_at(point) == mark.paint)
+  })
 }
 
 // How near to scale the cut figures are, as README.md has it. The heights can be in any one unit.
