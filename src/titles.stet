@@ -62,45 +62,47 @@ const leading = 1.15
 // Chooses the largest type that fits. A word is only broken once the type is small.
 fn set(words: [Text]) -> Title {
   for size in [15.0, 13.0, 11.5, 10.0, 8.5, 7.5, 6.5, 5.5, 4.6, 3.9, 3.3] {
-    if size > 6.0 and words.any(word => ems(word) * size > measure) { continue }
-    lines = wrap(words, measure / size)
+    room = (100.0 * measure / size).floor().to_int() else panic("a size isn't zero")
+    if size > 6.0 and words.any(word => width(word) > room) { continue }
+    lines = wrap(words, room)
     if F64(lines.size) * size * leading <= depth { return Title { lines, size } }
   }
 
   fail Problem.too_many_words
 }
 
-fn wrap(words: [Text], room: F64) -> List<Text> {
-  var lines = List<Text>(), line = "", used = 0.0
+fn wrap(words: [Text], room: Int) -> List<Text> {
+  var lines = List<Text>(), line = "", used = 0
   for word in words {
     for i, letter in unicode.graphemes(word).list() {
-      needed = if i == 0 { ems(" ") + ems(word) } else { ems(letter) }
+      needed = if i == 0 { width(" ") + width(word) } else { width(letter) }
       if not line.is_empty() and used + needed > room {
         lines.push(replace(edit line, ""))
-        used = 0.0
+        used = 0
       }
 
       piece = if i == 0 and not line.is_empty() { " {letter}" } else { copy letter }
       line += piece
-      used += ems(piece)
+      used += width(piece)
     }
   }
 
   lines + [line]
 }
 
-// About how wide some text is in Times Italic, erring on the wide side.
-fn ems(text: Str) -> F64 {
+// About how wide some text is in Times Italic, in hundredths of an em, erring on the wide side.
+// Whole numbers add up the same in any order, so a word that fits still fits letter by letter.
+fn width(text: Str) -> Int {
   unicode.graphemes(text).list().sum(letter => if unicode.display_width(letter) > 1 {
-    1.2
+    120
   } else if letter.size > 1 {
-    0.8
+    80
   } else {
     match letter[0] {
-      ' ' | 'f' | 'i' | 'j' | 'l' | 't' | '.' | ',' | '\'' | '!' | ':' | ';' => 0.32
-      'm' | 'w' | 'A'..='L' | 'N'..='V' | 'X'..='Z' => 0.73
-      'a'..='z' | '0'..='9' => 0.5
-      else => 0.92
+      ' ' | 'f' | 'i' | 'j' | 'l' | 't' | '.' | ',' | '\'' | '!' | ':' | ';' => 32
+      'm' | 'w' | 'A'..='L' | 'N'..='V' | 'X'..='Z' => 73
+      'a'..='z' | '0'..='9' => 50
+      else => 92
     }
   })
 }

@@ -1,3 +1,5 @@
+import random
+
 fn cards(text: Str) -> List<Text> { compose(text).map(title => title.lines.join("|")) }
 
 test "words are shared evenly, in order" {
@@ -44,6 +46,20 @@ test "every letter is set, in order, and within the border" (picks: List<Word>) 
   lines = titles.flat_map(title => copy title.lines).filter(line => not line.ends_with("…"))
   expect lines.join("").replace(" ", "") == text.replace(" ", "")
   for title in titles {
-    expect title.lines.all(line => ems(line) * title.size <= measure + 0.001)
+    expect title.lines.all(line => F64(width(line)) / 100.0 * title.size <= measure + 0.001)
+  }
+}
+
+test "a word that ends exactly at the margin isn't broken" {
+  expect cards("/ Will now darling Emma Will Hold my dance")[5]
+    == "Will now darling Emma|Will Hold my dance"
+}
+
+test "however they fall on the line, short words stay whole" (seed: u64) {
+  choices = "Emma Will little waltz with my Papa I it's tight, birthday, Zoë and".words().list()
+  var rng = random.new(seed)
+  for count in 1..=12 {
+    words = List.filled_by(count, _ => copy (rng.choice(choices) else panic("there are some")))
+    expect set(words).lines.join(" ") == words.join(" ")
   }
 }
