@@ -12,28 +12,55 @@ pub table Problem | message: Str {
 
 pub data Title { lines: List<Text>, size: F64 }
 
-// A title for each beat. A slash by itself starts a new card, and without one the words are shared
-// evenly. If they don't need all six, the first cards count the dancers in.
+// A title for each beat. A card with no words counts the dancers in.
 pub fn compose(text: Str) -> List<Title> {
-  words = unicode.words(text).map(word => copy word)
-  groups = if words.has("/") {
-    words.split_where(word => word == "/").map(group => copy group)
-  } else {
-    deal(words)
-  }
-
-  if groups.size > Beat.all.size { fail Problem.too_many_cards }
-  cards = List.filled(Beat.all.size - groups.size, List<Text>()) + groups
+  cards = share_out(unicode.words(text).map(word => copy word))
   Beat.all.map(beat => {
     own = cards[Int(beat)]
     set(if own.is_empty() { ["{beat.count}…"] } else { own })
   })
 }
 
+// The words for each card. A slash by itself starts a new card, and without one the words are
+// shared evenly. If they don't need all six, they go on the last.
+fn share_out(words: [Text]) -> List<List<Text>> {
+  claim fails == (words.count(word => word == "/") > 5)
+
+  // No word is lost, repeated or moved.
+  claim if succeeds {
+    result.size == 6 and result.flat_map(card => card) == words.filter(word => word != "/")
+  }
+
+  if not words.has("/") { return deal(words) }
+  groups = words.split_where(word => word == "/").map(group => copy group)
+  if groups.size > Beat.all.size { fail Problem.too_many_cards }
+  blanks = List.filled(Beat.all.size - groups.size, List<Text>())
+  proof splitting_keeps_words(words)
+  proof flat_map_same(groups, card => card, words.split_where(word => word == "/"), card => card)
+  proof flat_map_join(blanks, groups, card => card)
+  prove blanks.flat_map(card => card).size == 0
+  blanks + groups
+}
+
+proof fn splitting_keeps_words(words: [Text]) {
+  decreases words.size
+  claim words.split_where(word => word == "/").flat_map(group => group)
+    == words.filter(word => word != "/")
+
+  if words.find_where(word => word == "/") is some(slash) {
+    splitting_keeps_words(words[slash + 1..])
+    prove words == words[..slash] + [words[slash]] + words[slash + 1..]
+    prove words[..slash].filter(word => word != "/") == words[..slash]
+  }
+}
+
 fn deal(words: [Text]) -> List<List<Text>> {
   // No word is lost, repeated or moved.
   claim result.size == 6
   claim result[0] + result[1] + result[2] + result[3] + result[4] + result[5] == words
+
+  // No card has two more than another.
+  claim every card in result { words.size / 6 <= card.size <= words.size / 6 + 1 }
 
   n = words.size
   (a, b, c, d, e) = (share(n, 1), share(n, 2), share(n, 3), share(n, 4), share(n, 5))

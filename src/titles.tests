@@ -63,3 +63,10 @@ test "however they fall on the line, short words stay whole" (seed: u64) {
     expect set(words).lines.join(" ") == words.join(" ")
   }
 }
+
+test "whatever the letters, breaking lines loses none and overruns no line" (text: Text, room: u8) {
+  words = unicode.words(text).map(word => copy word)
+  lines = wrap(words, 120 + Int(room))
+  expect lines.join("").replace(" ", "") == words.join("")
+  expect lines.all(line => width(line) <= 120 + Int(room))
+}
