@@ -12,16 +12,27 @@ pub type Stature = Int where shortest <= it <= tallest
 pub data Sizes { father: Stature, daughter: Stature }
 
 pub fn Sizes.new(parent: Millimeters, child: Millimeters) -> Sizes {
-  claim max(result.father, result.daughter) == tallest
+  claim max(result.father, result.daughter) == 180
 
-  // Each is to scale, to the nearest half millimeter.
+  // Each stature is to scale, to the nearest half millimeter.
   claim if 3 * min(parent, child) >= max(parent, child) {
-    (result.daughter * max(parent, child) - tallest * child).abs() * 2 <= max(parent, child)
-      and (result.father * max(parent, child) - tallest * parent).abs() * 2 <= max(parent, child)
+    (result.daughter * max(parent, child) - 180 * child).abs() * 2 <= max(parent, child)
+      and (result.father * max(parent, child) - 180 * parent).abs() * 2 <= max(parent, child)
   }
+
+  // One who's under a third of the other gets a third, and the other is still the taller.
+  claim if 3 * child < parent { result == Sizes { father: 180, daughter: 60 } }
+  claim if 3 * parent < child { result == Sizes { father: 60, daughter: 180 } }
 
   taller = max(parent, child)
   Sizes { father: stature(parent, taller), daughter: stature(child, taller) }
+}
+
+// She never shrinks from one birthday to the next, and he never grows.
+pub proof fn she_only_grows(parent: Millimeters, last_year: Millimeters, this_year: Millimeters) {
+  require last_year <= this_year
+  claim Sizes(parent, last_year).daughter <= Sizes(parent, this_year).daughter
+  claim Sizes(parent, last_year).father >= Sizes(parent, this_year).father
 }
 
 fn stature(person: Millimeters, taller: Millimeters) -> Stature {
@@ -32,6 +43,8 @@ fn stature(person: Millimeters, taller: Millimeters) -> Stature {
 
 // If this is false, the shorter one is drawn larger than life.
 pub fn is_to_scale(parent: Millimeters, child: Millimeters) -> Bool {
+  claim result == (3 * child >= parent and 3 * parent >= child)
+
   min(parent, child) * tallest >= max(parent, child) * shortest
 }
 
@@ -56,6 +69,9 @@ pub fn stance(sizes: Sizes, beat: Beat) -> Stance {
   // Paper can't cross itself, so both his ankles have to be to the left of both her feet.
   claim result.right.ankle < result.left.ankle
   claim result.left.ankle + 5 * cells_per_mm <= result.right.her_foot.left
+
+  // Her near foot hides no more than half a millimeter of the far one.
+  claim 2 * (result.right.her_foot.right - result.left.her_foot.left) <= cells_per_mm
 
   pace = sizes.pace()
   (left, right) = (waltz.place(beat, :left), waltz.place(beat, :right))
@@ -85,13 +101,14 @@ fn footing(pace: Pace, beat: Beat, foot: Foot) -> Footing {
   }
 }
 
-// Her feet are carried wherever his go: each keeps its place on its shoe from beat to beat, and the
-// shoe that isn't stepping doesn't slide.
+// Her feet are carried wherever his go: each keeps its place on its shoe from beat to beat, the
+// shoe that's stepping does move, and the other doesn't slide.
 pub proof fn she_is_carried(sizes: Sizes, beat: Beat) {
   spec now = stance(sizes, beat)
   spec before = stance(sizes, beat.previous())
   claim now.left.her_foot.left - before.left.her_foot.left == now.left.ankle - before.left.ankle
   claim now.right.her_foot.left - before.right.her_foot.left == now.right.ankle - before.right.ankle
+  claim if beat.moves == :left { now.left != before.left } else { now.right != before.right }
   claim if beat.moves == :left { now.right == before.right } else { now.left == before.left }
 }
 
