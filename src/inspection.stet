@@ -16,6 +16,11 @@ pub table Flaw | message: Str {
 }
 
 pub fn find_flaw(paper: Sheet, stance: Stance) -> Flaw? {
+  // A sheet that passes has none of its paper outside the covers, open or shut.
+  claim if result is none {
+    every cell in 0..paper.faces.size { is_cell_covered(paper, cell) }
+  }
+
   folds = pattern.folds(paper)
   if not is_one_piece(paper) { return :in_pieces }
   if not is_fully_hinged(paper, folds) { return :loose }
@@ -69,8 +74,22 @@ fn stands_on(footing: Footing, folds: [Fold]) -> Bool {
   }))
 }
 
+spec fn is_cell_covered(paper: Sheet, cell: Int) -> Bool {
+  face = paper.faces[cell] else return true
+  bottom = paper.grid.level(cell)
+  -folding.half_card <= bottom < folding.half_card
+    and paper.frame.spot(face, bottom).is_covered()
+    and paper.frame.spot(face, bottom + 1).is_covered()
+}
+
 fn is_covered(paper: Sheet) -> Bool {
+  claim if result {
+    every cell in 0..paper.faces.size { is_cell_covered(paper, cell) }
+  }
+
   for cell, owner in paper.faces {
+    invariant every earlier in 0..cell { is_cell_covered(paper, earlier) }
+
     face = owner else continue
     bottom = paper.grid.level(cell)
     for edge in [bottom, bottom + 1] {

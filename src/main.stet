@@ -4,11 +4,18 @@ import io
 import system
 import ./card
 import ./height { Couple, Height }
+import ./inspection
+import ./pattern
 import ./preview
 import ./reel
 import ./stage
 import ./titles
 import ./waltz { Beat }
+
+// No sheet is turned into lines to cut unless it has just passed inspection.
+claim before pattern.trace(traced) {
+  last inspection.find_flaw(inspected, _) returned none and identical(inspected, traced)
+}
 
 // Draws six pop-up cards of a child waltzing on her father's shoes, as an SVG to cut and fold.
 data Options {
