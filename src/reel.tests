@@ -37,6 +37,24 @@ test "so can the cards for a toddler, a grown daughter and the furthest limits" 
   make_card(parent, child, each(Beat.one, Beat.three))
 }
 
+test "from card to card, the shoe that's called moves, the other stays, and her feet go with them" {
+  set_time_limit(120s)
+  cards = Beat.all.map(beat => maker.make(reader.read_card(printed(1800, 750, beat))))
+
+  // We see his right side, so his left shoe is the far one. Forward goes right, and so does a step
+  // to his left.
+  for i, (far, near) in [(1, 0), (0, 1), (-1, 0), (0, -1), (-1, 0), (0, 1)] {
+    (now, before) = (cards[i], cards[(i + 5) % 6])
+    expect direction(before.far.heel, now.far.heel) == far
+    expect direction(before.near.heel, now.near.heel) == near
+    expect now.far.slipper == before.far.slipper and now.near.slipper == before.near.slipper
+  }
+}
+
+fn direction(from: F64, to: F64) -> Int {
+  if to == from { 0 } else if to > from { 1 } else { -1 }
+}
+
 test "a small child's raised hand is cut well above her height to scale" {
   (child, to_scale, cut) = each((750, 37.5, 43.4), (600, 30.0, 36.8))
   figures = maker.make(reader.read_card(printed(1800, child, :six)))

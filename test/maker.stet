@@ -5,7 +5,10 @@ import ./workbench { Joint }
 
 // The figures in an open card, in millimeters. He's measured from the floor, and she from his
 // shoes.
-pub data Figures { his_hat: F64, her_top: F64, her_upper_hand: F64 }
+pub data Figures { his_hat: F64, her_top: F64, her_upper_hand: F64, near: Footing, far: Footing }
+
+// Where a shoe's heel is printed, from the card's left edge, and her slipper, from that heel.
+pub data Footing { heel: F64, slipper: F64 }
 
 pub fn make(card: Card) -> Figures {
   printout = workbench.lay_out(card)
@@ -53,37 +56,44 @@ pub fn make(card: Card) -> Figures {
       .filter(panel => panel != floor and neighbors(joints, wall).has(panel))
     else fail Fault { what: "he isn't held up by one strap" }
   soles = joints.first_where(joint => joint.upper == her) else panic("she's on his shoes")
-  check_feet(card, soles.fold)
+  (near, far) = find_feet(card, soles.fold)
   hand = neighbors(joints, her).map(link => open[link].origin.1).max() else panic("she has three")
   Figures {
     his_hat: F64(open[hat].origin.1) / 10.0,
     her_top: F64(open[her].at(soles.top).1 - 30) / 10.0,
     her_upper_hand: F64(hand - 30) / 10.0,
+    near,
+    far,
   }
 }
 
 // His shoes share one fold, so only the picture can put each of her feet on its own shoe. This
 // looks a millimeter above the fold that she stands on for two slippers, and as far below it for
 // the shoes.
-fn check_feet(card: Card, fold: workbench.Fold) {
+fn find_feet(card: Card, fold: workbench.Fold) -> (Footing, Footing) {
   [from, to] = [fold.left, fold.right].map(
     x => at(card.frame.left + F64(x) / 10.0, card.frame.top + F64(fold.y) / 10.0)
   ) else panic("a fold has two ends")
   page = card.page.around(printer.bounds([from, to]).widened(1.5))
-  var shoes = List<Mark>(), places = List<F64>()
+  var shoes = List<Mark>(), feet = List<Footing>()
   for sole in reader.along(from, to, 0.1).chunks_by(point => page.mark_at(point - at(0.0, 1.0))) {
     slipper = page.marks[page.mark_at(sole[0] - at(0.0, 1.0)) else continue]
     if sole.size < 30 or slipper.paint == white or slipper.paint == black { continue }
     check(slipper.bounds.bottom.is_near(from.y, 0.02), "her sole isn't on the fold")
     shoe = shoe_under(page, sole) else fail Fault { what: "her foot isn't on just one shoe" }
     check(shoe.bounds.right - slipper.bounds.left < 10.0, "her foot isn't on his toe")
-    places.push(slipper.bounds.left - shoe.bounds.left)
+    feet.push(Footing {
+      heel: (shoe.bounds.left - card.frame.left).round_to(2),
+      slipper: (slipper.bounds.left - shoe.bounds.left).round_to(2),
+    })
+
     shoes.push(shoe)
   }
 
   check(shoes.size == 2, "she hasn't two feet")
   check(shoes[0].paint != shoes[1].paint, "her feet seem to be on the same shoe")
-  check(places[0].is_near(places[1], 0.02), "one foot has slid along its shoe")
+  check(feet[0].slipper == feet[1].slipper, "one foot has slid along its shoe")
+  (feet[0], feet[1])
 }
 
 // The shoe whose leather shows under all of a sole, leaving out a fifth of a millimeter at each
