@@ -1,4 +1,5 @@
 import ./height { Height }
+import ../test/printer
 
 const couple = Couple {
   parent: Height { millimeters: 1800, units: :metric },
@@ -29,4 +30,42 @@ test "the path that's drawn is as long as the distance that's written" {
 test "the diagram answers in the parent's units" {
   tall = Couple { ..couple, parent: Height { millimeters: 1829, units: :imperial } }
   expect draw(tall, :six).text().contains(">Carried 3 ft 0 in<")
+}
+
+// The diagram alone, as it comes out of a printer.
+fn printed(beat: Beat) -> printer.Page {
+  printer.print(ink.document("diagram", 150.0, 130.0, draw(couple, beat)))
+}
+
+fn lines_of_width(page: printer.Page, width: F64) -> List<List<Point>> {
+  page.marks.filter(mark => mark.pen?.width == width).map(mark => mark.points)
+}
+
+test "measuring the heavy line with the printed ruler gives the printed distance" {
+  page = printed(each(Beat.all))
+  [heavy] = lines_of_width(page, 0.7) else panic("one heavy line")
+  [left, right] = lines_of_width(page, 0.2)
+      .filter(line => line.size == 2 and line[0].x == line[1].x)
+    else panic("a tick at each end of the ruler")
+  ruler = page.labels.first_where(label => left[0].x < label.anchor.x < right[0].x)
+    else panic("a length between the ticks")
+  centimeters = ruler.words.trim_suffix(" cm").to_float() else panic("a number")
+
+  var length = 0.0
+  for i in 1..heavy.size { length += (heavy[i] - heavy[i - 1]).length() }
+  measured = length * centimeters / (right[0].x - left[0].x)
+  expect page.labels.any(label => label.words == "Carried {measured.round()} cm")
+}
+
+test "seen from above, he sets off to the right, and then steps aside down the page" {
+  [heavy] = lines_of_width(printed(:six), 0.7) else panic("one heavy line")
+  expect heavy.map(point => point - heavy[0]) == [
+    at(0.0, 0.0),
+    at(10.0, 0.0),
+    at(20.0, 7.5),
+    at(20.0, 15.0),
+    at(10.0, 15.0),
+    at(0.0, 7.5),
+    at(0.0, 0.0),
+  ]
 }

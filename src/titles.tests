@@ -70,3 +70,24 @@ test "whatever the letters, breaking lines loses none and overruns no line" (tex
   expect lines.join("").replace(" ", "") == words.join("")
   expect lines.all(line => width(line) <= 120 + Int(room))
 }
+
+test "no letter, digit or common mark is wider in Times Italic than is allowed for" {
+  // In thousandths of an em, as a browser measures Liberation Serif Italic, which has Times's
+  // widths.
+  for (letters, real) in [
+    (" ,.'", 250),
+    ("fijlt", 278),
+    ("I()-", 333),
+    ("rsz\"", 420),
+    ("cekvxyJ", 444),
+    ("abdghnopquS0123456789?", 500),
+    ("LTYZ", 556),
+    ("ABEFPRVX", 611),
+    ("wCKN", 667),
+    ("mDGHOQU", 722),
+    ("MW&%", 833),
+    ("@", 920),
+  ] {
+    for letter in letters.chars { expect 10 * width("{letter}") >= real }
+  }
+}
