@@ -81,9 +81,15 @@ test "a card that's full of words shows them all, inside its border" with scenar
 
 test "says when a dancer isn't to scale" with scenarios {
   with_tool(() => {
-    expect run_command("200 50 -o cards.svg") == CommandResult {
+    expect run_command("{each("200 50", "50 200")} -o cards.svg") == CommandResult {
       stderr: "papas-shoes: to be big enough to cut, the shorter dancer is drawn at a third of the taller\n",
     }
+  })
+}
+
+test "says nothing when one is exactly a third of the other" with scenarios {
+  with_tool(() => {
+    expect run_command("{each("180 60", "60 180")} --card 1 -o card.svg") == CommandResult {}
   })
 }
 

@@ -40,4 +40,7 @@ test "a round scrap is cut as one closed curve, within a cell of its edge" {
   expect trace(paper).scraps == [at(6.0, 6.0)]
   expect cut.first() == cut.last()
   expect cut.all(point => (point - at(6.0, 6.0)).length().is_near(4.0, 0.2))
+  for i in 1..cut.size {
+    expect (cut[i - 1].mix(cut[i], 0.5) - at(6.0, 6.0)).length().is_near(4.0, 0.2)
+  }
 }

@@ -1,4 +1,6 @@
 import ./folding { Hinge }
+import ./height { Couple, Height }
+import ./titles
 
 test "every face is drawn" { expect Face.all.all(face => back_to_front.has(face)) }
 
@@ -13,4 +15,14 @@ test "an upright face comes forward, and a flat one is lifted" {
   expect transform(frame, :floor) == "matrix(0.92 0.15 -0.39 0.36 0 0)"
   expect transform(frame, :father) == "matrix(0.92 0.15 0 0.92 -3.9 -5.6)"
   expect transform(frame, :hat_strap) == "matrix(0.92 0.15 -0.39 0.36 -39 -56)"
+}
+
+test "each face is carried to its own place" {
+  [parent, child] = [1800, 1050].map(millimeters => Height { millimeters, units: :metric })
+    else panic("two heights")
+  one = card.new(Couple { parent, child }, :one, titles.compose("")[0])
+  svg = gallery([one])
+  for face in Face.all {
+    expect svg.contains("class='{face.name}' transform='{transform(one.pose.frame, face)}'")
+  }
 }

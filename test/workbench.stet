@@ -108,6 +108,12 @@ pub fn Printout.count_pieces(self, kerf: Int) -> Int {
 
 const crumb = 4
 
+// Whether every cross is more than `radius` from the nearest cut.
+pub fn Printout.has_roomy_scraps(self, radius: Int) -> Bool {
+  blocked = blocked_by(@cuts, radius)
+  @crosses.all(((x, y)) => not blocked[index(x, y)])
+}
+
 // Where a panel is, seen from the side: the paper at y is at `origin + way * y`. The first number
 // is the distance from the wall, and the second the height.
 pub data Placing { origin: (Int, Int), way: (Int, Int) }
