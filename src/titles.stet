@@ -38,7 +38,6 @@ fn share_out(words: [Text]) -> List<List<Text>> {
   proof splitting_keeps_words(words)
   proof flat_map_same(groups, card => card, words.split_where(word => word == "/"), card => card)
   proof flat_map_join(blanks, groups, card => card)
-  prove blanks.flat_map(card => card).size == 0
   blanks + groups
 }
 
@@ -49,7 +48,6 @@ proof fn splitting_keeps_words(words: [Text]) {
 
   if words.find_where(word => word == "/") is some(slash) {
     splitting_keeps_words(words[slash + 1..])
-    prove words == words[..slash] + [words[slash]] + words[slash + 1..]
     prove words[..slash].filter(word => word != "/") == words[..slash]
   }
 }
