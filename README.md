@@ -20,7 +20,7 @@ of silent film, with your words as its titles and a diagram of how far she's bee
 ## How near to scale
 The taller dancer has a stature of 90 mm, and the other's is in proportion, but at least 30 mm. They
 bend, bow and reach, so the figures differ from those statures:
-- The top of her head is within 3 mm of hers, measured from his shoes, and rises as she grows.
+- The top of her head is within 3 mm of hers, measured from his shoes, and rises with her stature.
 - A small child's raised hand is higher than her head, and up to 7.5 mm over her stature.
 - The top of his hat is from 6.5 mm under his stature, when he bows to a toddler, to 9 mm over it.
 
@@ -34,23 +34,36 @@ bend, bow and reach, so the figures differ from those statures:
 
 ## How sure it is
 
-**Proved,** for paper of no thickness that folds as src/folding.stet says:
-- No face stretches and no hinge tears. Until the card is shut, no two places on the sheet meet. Open
-  square, each hinge is a right angle that turns the way its crease says.
+**Proved.** The proofs are about the design's numbers, and none is about the ink.
+- For paper of no thickness that folds as src/folding.stet says: no face stretches and no hinge tears.
+  Until the card is shut, no two places on the sheet meet. Open square, each hinge is a right angle
+  that turns the way its crease says.
 - The design's only hinges to her are from his shoes and their joined hands.
-- At every size, the layout gives each of her feet a place on his toe, which it keeps from beat to beat.
-  The shoe that isn't stepping doesn't move across the card.
-- The statures that the dancers are posed from are to scale, to half a millimeter, unless one is under
-  a third of the other. The figures that are cut are only near to scale, and that's only tested.
+- At every size, the layout gives each of her feet a place on its shoe's toe, which it keeps from beat
+  to beat. The shoe that's stepping moves across the card, and the other doesn't. Both shoes share one
+  fold, so it's the picture that shows which foot is on which, and that's only tested.
+- The statures are to scale, to half a millimeter, and one that's under a third of the other becomes a
+  third. Hers never shrinks as she grows. How near the figures come to their statures is only tested.
 - Each step's length in paces is the distance that the foot moves. Turning that into centimeters is
   only tested.
-- Sharing words evenly loses, repeats and reorders none. Slashes and line breaks are only tested.
+- Sharing words among the cards, evenly or at slashes, loses, repeats and reorders none, and is refused
+  just when there are more than five slashes. Finding the words and breaking lines are only tested.
 
 **Checked on every run,** on a 0.2 mm grid, before anything is written: the card is one piece, every
-face has all its hinges, both her feet are hinged to his shoes, nothing pokes out when it's shut, and
-there's no sliver, and no neck under about 2.5 mm. There are only 241 pairs of sizes on paper, and
+face has all its hinges, both her feet are hinged to the step that his shoes make, nothing pokes out
+when it's shut, and there's no sliver, and no neck under about 2.5 mm. It's proved that no sheet is
+traced into lines without passing, and that every cell of one that passes is inside the covers. The
+other checks are only tested, by spoiling good cards. There are only 241 pairs of sizes on paper, and
 test/every_size.sh shows that all six cards pass for each.
 
-**Only tested:** that the SVG's lines match that grid. For a sample of sizes, src/workbench.tests cuts
-and folds a card from its printed lines alone. The use of black, the fold patterns, the fit of the
-titles and the diagram are tested too. Nobody has yet made one from real paper.
+**Only tested:** everything about the SVG. The models in test/ share no code with the program. They
+print a card, read its lines by their ink and its key, and then cut, fold and measure it:
+- Each black line shows, clear of the picture, as solid, dash-dot or dotted, and the key agrees.
+- The card is one piece, with no thin neck or tiny scrap, and it shuts flat and opens square.
+- Only he holds her up, and each slipper is printed on its own shoe's toe.
+- His hat and her highest point are as near to scale as is said above.
+
+`stet test` does that for a sample of cards, and `stet run slow/every_card.stet` for all 1,446, in a few
+minutes. The top of her head is measured in her drawing, at every size. For a few requests, the tests
+also read the whole strip, the titles and the diagram. The model printer has no letter shapes, so a
+title's fit rests on a table of Times Italic's widths. Nobody has yet made a card from real paper.
