@@ -37,6 +37,11 @@ test "so can the cards for a toddler, a grown daughter and the furthest limits" 
   make_card(parent, child, each(Beat.one, Beat.three))
 }
 
+test "where his paper meets hers beside their hands, there's no barb to cut round" {
+  (child, beat) = each((600, Beat.four), (1560, Beat.one))
+  expect workbench.lay_out(reader.read_card(printed(1800, child, beat))).longest_point(5) <= 15
+}
+
 test "from card to card, the shoe that's called moves, the other stays, and her feet go with them" {
   set_time_limit(120s)
   cards = Beat.all.map(beat => maker.make(reader.read_card(printed(1800, 750, beat))))

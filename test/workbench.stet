@@ -114,6 +114,24 @@ pub fn Printout.has_roomy_scraps(self, radius: Int) -> Bool {
   @crosses.all(((x, y)) => not blocked[index(x, y)])
 }
 
+// How far the furthest speck of paper, scraps included, is from any that's more than `radius` from
+// every cut. It's counted in steps along the rows and columns, which can't cross the knife's line.
+pub fn Printout.longest_point(self, radius: Int) -> Int {
+  (knife, pared) = (blocked_by(@cuts, 0), blocked_by(@cuts, radius))
+  var is_reached = pared.map(is_pared => not is_pared), waiting = List<Int>(), steps = 0
+  for point, is_pared in pared {
+    if is_pared and not knife[point] { waiting.push(point) }
+  }
+
+  loop {
+    next = waiting.filter(point => [-across, -1, 1, across].any(way => is_reached[point + way]))
+    if next.is_empty() { return steps }
+    for point in next { is_reached[point] = true }
+    waiting.retain(point => not is_reached[point])
+    steps += 1
+  }
+}
+
 // Where a panel is, seen from the side: the paper at y is at `origin + way * y`. The first number
 // is the distance from the wall, and the second the height.
 pub data Placing { origin: (Int, Int), way: (Int, Int) }
