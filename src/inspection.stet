@@ -108,6 +108,10 @@ const margin = 5
 // How far a corner may stick out from sturdy paper, in cells. It allows an angle of about 35°.
 const longest_point = 22
 
+// That alone would allow a short barb of any width. So a point also has to be within this many
+// cells of paper that's a millimeter wide, which is what's left when one more cell is pared off.
+const longest_tip = 7
+
 // Pares the margin off both sides of every cut. If that parts the paper, or runs two cuts together,
 // there was a neck.
 fn thinness(paper: Sheet) -> Flaw? {
@@ -126,18 +130,23 @@ fn thinness(paper: Sheet) -> Flaw? {
     return :narrow_neck
   }
 
-  if has_sliver(paper, sturdy) { :sliver } else { none }
+  millimeter_wide = grid.grow(beside_cut, 1).map(is_pared => not is_pared)
+  if has_sliver(paper, sturdy, longest_point) or has_sliver(paper, millimeter_wide, longest_tip) {
+    return :sliver
+  }
+
+  none
 }
 
 // Spreads from the sturdy paper without crossing a cut, so that a sliver can't lean on its
 // neighbor. A step to the side counts as one, so a diagonal point is held to a stricter limit.
-fn has_sliver(paper: Sheet, sturdy: [Bool]) -> Bool {
+fn has_sliver(paper: Sheet, sturdy: [Bool], longest: Int) -> Bool {
   var reached = copy sturdy, frontier = List<Int>()
   for cell, is_sturdy in sturdy {
     if is_sturdy { frontier.push(cell) }
   }
 
-  for _ in 0..longest_point {
+  for _ in 0..longest {
     for cell in replace(edit frontier, []) {
       paper.grid.each_neighbor(
         cell,

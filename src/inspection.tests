@@ -76,3 +76,13 @@ test "a thin tongue is found" {
     paper.paint(x + 15, level, 8, 25, :wall)
   }) == :sliver
 }
+
+test "so is any barb that's under a millimeter wide and over a millimeter and a half long" {
+  (width, length) = (each(1..5), each(8, 14, 20))
+  expect flaw_after((edit paper) => {
+    (x, level) =
+      (paper.grid.left + paper.grid.width - 70, paper.grid.bottom + paper.grid.height - 110)
+    paper.paint(x, level, 40, 50, none)
+    paper.paint(x + 15, level, width, length, :wall)
+  }) == :sliver
+}
