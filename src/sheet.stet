@@ -2,7 +2,7 @@
 // folds are then just the borders between faces.
 import ./daughter
 import ./father
-import ./folding { Face, Frame, Hinge }
+import ./folding { Face, Frame, Hinge, cells_per_mm }
 import ./grid { Grid, Mask }
 import ./ink
 import ./pose { Pose }
@@ -49,7 +49,10 @@ pub fn cut_out(posed: Pose) -> Sheet {
 
   roomy = grid.grow(sheet.faces.map(face => face is not none), disc).map(is_near => not is_near)
   sheet.place_page(roomy)
-  sheet.fill_crannies(sheet.scraps())
+  scraps = sheet.scraps()
+  crannies = grid.mask(cell => sheet.faces[cell] is none and not scraps[cell])
+  sheet.fill_crannies(scraps)
+  sheet.blunt_points(crannies)
   sheet
 }
 
@@ -146,6 +149,44 @@ fn Sheet.fill_crannies(edit self, scraps: [Bool]) {
       grid.each_neighbor(cell, other => frontier.push_back((other, face)))
     }
   }
+}
+
+// Where two faces race into one cranny, either can be left with a barb. So a cranny's cell goes
+// over to a neighbor that has more of the paper around it. That ends, since each change adds to the
+// pairs of nearby cells that agree.
+fn Sheet.blunt_points(edit self, crannies: [Bool]) {
+  grid = @grid
+  var is_settled = false
+  while not is_settled {
+    is_settled = true
+    for cell, is_cranny in crannies {
+      if not is_cranny { continue }
+      grid.each_neighbor(cell, other => if @outnumbers(@faces[other], cell) {
+        @faces[cell] = @faces[other]
+        is_settled = false
+      })
+    }
+  }
+}
+
+fn Sheet.outnumbers(self, rival: Face?, cell: Int) -> Bool {
+  if rival == @faces[cell] { return false }
+  if rival is some(face) and not has_room(@frame, face, @grid.level(cell)) { return false }
+  @count_around(cell, rival) > @count_around(cell, @faces[cell])
+}
+
+// How many of the other cells within a millimeter belong to a face, or are scrap. A cranny is
+// further than that from the grid's border.
+fn Sheet.count_around(self, cell: Int, owner: Face?) -> Int {
+  var count = 0
+  for rise in -cells_per_mm..=cells_per_mm {
+    for run in -cells_per_mm..=cells_per_mm {
+      other = cell + rise * @grid.width + run
+      if other != cell and @faces[other] == owner { count += 1 }
+    }
+  }
+
+  count
 }
 
 // Whether a face can spread to a row without passing the creases that bound it.
