@@ -42,6 +42,11 @@ test "where his paper meets hers beside their hands, there's no barb to cut roun
   expect workbench.lay_out(reader.read_card(printed(1800, child, beat))).longest_point(5) <= 15
 }
 
+test "his nose isn't joined to his sleeve by a thread of paper" {
+  cuts = reader.read_card(printed(1800, each(1760, 1780), :two)).cuts
+  expect workbench.narrowest_bridge(cuts) >= 2.4
+}
+
 test "from card to card, the shoe that's called moves, the other stays, and her feet go with them" {
   set_time_limit(120s)
   cards = Beat.all.map(beat => maker.make(reader.read_card(printed(1800, 750, beat))))

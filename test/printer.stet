@@ -82,8 +82,15 @@ pub fn Mark.covers(self, point: Point) -> Bool {
     span = to - from
     share = if from == to { 0.0 } else { (point - from).dot(span) / span.length_squared() }
     (pen.has_round_ends or (from != to and 0.0 <= share <= 1.0))
-      and (point - from.mix(to, share.clamp(0.0, 1.0))).length() <= pen.width / 2.0
+      and distance(point, from, to) <= pen.width / 2.0
   })
+}
+
+// How far a point is from the straight line between two others.
+pub fn distance(point: Point, from: Point, to: Point) -> F64 {
+  span = to - from
+  share = if from == to { 0.0 } else { (point - from).dot(span) / span.length_squared() }
+  (point - from.mix(to, share.clamp(0.0, 1.0))).length()
 }
 
 // This is SVG's rule, by which a point is inside if the outline winds round it.

@@ -132,6 +132,38 @@ pub fn Printout.longest_point(self, radius: Int) -> Int {
   }
 }
 
+// The narrowest bridge of paper, in millimeters, between two cuts that don't lead into each other.
+// Cutting through such a bridge leaves the card in one piece, so `count_pieces` can't find it.
+pub fn narrowest_bridge(cuts: [List<Point>]) -> F64 {
+  var network = List.filled_by(cuts.size, i => i), apart = List<(Int, Int, F64)>()
+  for i, cut in cuts {
+    for j, other in cuts[..i] {
+      gap = min(distance(cut, other), distance(other, cut))
+      if gap > 0.02 {
+        apart.push((i, j, gap))
+      } else {
+        (from, to) = (network[i], network[j])
+        network = network.map(own => if own == from { to } else { own })
+      }
+    }
+  }
+
+  apart.filter(((i, j, _)) => network[i] != network[j]).map(pair => pair.2).min()
+    else panic("the card's edge is apart from its holes")
+}
+
+// How near the corners of one line come to another line.
+fn distance(corners: [Point], line: [Point]) -> F64 {
+  var least = F64.infinity()
+  for corner in corners {
+    for i in 1..line.size {
+      least = min(least, printer.distance(corner, line[i - 1], line[i]))
+    }
+  }
+
+  least
+}
+
 // Where a panel is, seen from the side: the paper at y is at `origin + way * y`. The first number
 // is the distance from the wall, and the second the height.
 pub data Placing { origin: (Int, Int), way: (Int, Int) }
