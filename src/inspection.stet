@@ -126,7 +126,7 @@ fn thinness(paper: Sheet) -> Flaw? {
   pared = grid.grow(beside_cut, margin)
   sturdy = pared.map(is_pared => not is_pared)
   if count_pieces(paper, bridge_corners(paper, sturdy)) != 1
-      or count_pieces(paper, pared) != count_pieces(paper, beside_cut) {
+      or count_pieces(paper, pared) != count_cuts(paper) {
     return :narrow_neck
   }
 
@@ -171,6 +171,26 @@ fn bridge_corners(paper: Sheet, region: [Bool]) -> List<Bool> {
         and region[cell - 1]
         and (region[cell + grid.width] or region[cell - grid.width]))
   )
+}
+
+// Cuts that lead into each other count as one. They run between the cells' corners, and here each
+// cell stands for its bottom left one.
+fn count_cuts(paper: Sheet) -> Int {
+  grid = paper.grid
+  var is_on_cut = grid.mask(_ => false)
+  for corner in 0..grid.size() {
+    grid.each_neighbor(corner, other => if is_cut_between(paper, corner, other) {
+      is_on_cut[corner] = true
+    })
+  }
+
+  grid.pieces(is_on_cut, (a, b) => is_cut_between(paper, a, b)).count
+}
+
+fn is_cut_between(paper: Sheet, corner: Int, next_corner: Int) -> Bool {
+  cell = min(corner, next_corner)
+  across = if (corner - next_corner).abs() == 1 { cell - paper.grid.width } else { cell - 1 }
+  not paper.grid.is_border(cell) and not paper.are_joined(cell, across)
 }
 
 fn count_pieces(paper: Sheet, region: [Bool]) -> Int {

@@ -62,10 +62,10 @@ test "a fold under 4 mm is found" {
     == :short_fold
 }
 
-test "a strip passes at 2.6 mm but not at 2.4, however short it is" {
-  height = each(1, 60)
-  expect flaw_after((edit paper) => paper.punch_holes(13, height)) is none
-  expect flaw_after((edit paper) => paper.punch_holes(12, height)) == :narrow_neck
+test "a strip passes at 2.6 mm and at no width under that, however short it is" {
+  (width, height) = (each(1..=13), each(1, 60))
+  flaw = flaw_after((edit paper) => paper.punch_holes(width, height))
+  if width == 13 { expect flaw is none } else { expect flaw == :narrow_neck }
 }
 
 test "a thin tongue is found" {

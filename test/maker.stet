@@ -16,6 +16,7 @@ pub fn make(card: Card) -> Figures {
   // It's one piece, and still is if the knife takes 1.2 mm off each side of every line.
   check(printout.count_pieces(0) == 1, "it falls into pieces")
   check(printout.count_pieces(12) == 1, "it has a thin neck")
+  check(workbench.narrowest_bridge(card.cuts) >= 2.4, "it has a thin bridge")
   check(printout.longest_point(5) <= 15, "it has a barb")
   check(printout.has_roomy_scraps(12), "a scrap is too thin to cut out")
 
