@@ -34,6 +34,8 @@ pub fn Sheet.are_joined(self, a: Int, b: Int) -> Bool {
 const disc = 9
 const disc_to_corner = 13
 
+const widest_thread = 12  // In cells.
+
 pub fn cut_out(posed: Pose) -> Sheet {
   (his, hers) = (ink.patches(father.picture(posed)), ink.patches(daughter.picture(posed)))
   grid = grid_around(his + hers, posed.frame)
@@ -115,10 +117,17 @@ fn Sheet.place_page(edit self, roomy: [Bool]) {
   }
 }
 
-// The gaps that are left, and are big enough to be worth cutting out.
+// The gaps that are left, and are big enough to be worth cutting out. One that stops just short of
+// the page is left in, since only a thread of paper would part them.
 fn Sheet.scraps(self) -> Mask {
   roomy = @grid.grow(@faces.map(face => face is not none), disc).map(is_near => not is_near)
-  @grid.pieces(@unclaimed_near(roomy), (_, _) => true).holding(cell => roomy[cell])
+  gaps = @grid.pieces(@unclaimed_near(roomy), (_, _) => true)
+  page = @faces.map(is_page)
+  (beside_page, near_page) = (@grid.grow(page, 1), @grid.grow(page, widest_thread))
+  is_big = gaps.holding(cell => roomy[cell])
+  meets_page = gaps.holding(cell => beside_page[cell])
+  nears_page = gaps.holding(cell => near_page[cell])
+  @grid.mask(cell => is_big[cell] and (meets_page[cell] or not nears_page[cell]))
 }
 
 fn Sheet.unclaimed_near(self, centers: [Bool]) -> Mask {
