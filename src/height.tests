@@ -15,6 +15,10 @@ test "refuses what isn't a person's height" {
   ) is none
 }
 
+test "feet and inches with only a space between aren't read as one number" {
+  expect parse(each("3 5\"", "3 5", "4 2in")) is none
+}
+
 test "a height reads back as it's described" {
   typed = each("30 cm", "104 cm", "300 cm", "1 ft 0 in", "3 ft 5 in", "5 ft 11 in")
   expect parse(typed)?.describe() == typed
