@@ -19,6 +19,19 @@ test "feet and inches with only a space between aren't read as one number" {
   expect parse(each("3 5\"", "3 5", "4 2in")) is none
 }
 
+test "a space is fine at either end and beside a unit, but never inside a number" {
+  typed = each("180", "104.5cm", "1.85m", "41.5in", "41\"", "5ft11", "3ft10.5in", "5'11\"", "6ft")
+  at = each(0..=typed.size)
+  (before, after) = (typed[..at], typed[at..])
+  spaced = parse("{before} {after}")
+  sides = [before.bytes.last(), after.bytes.first()]
+  if sides.all(side => side is some('0'..='9' | '.')) {
+    expect spaced is none
+  } else if not sides.all(side => side is some('a'..='z')) {
+    expect spaced is not none and spaced == parse(typed)
+  }
+}
+
 test "a height reads back as it's described" {
   typed = each("30 cm", "104 cm", "300 cm", "1 ft 0 in", "3 ft 5 in", "5 ft 11 in")
   expect parse(typed)?.describe() == typed
