@@ -13,7 +13,7 @@ const inch = 25.4
 
 // Reads a height such as 180, 180cm, 1.8m, 71in, 5ft11 or 5'11". A bare number is in centimeters.
 pub fn parse(text: Str) -> Height? {
-  (length, units) = try read_length(text.lower_ascii().replace(" ", ""))
+  (length, units) = try read_length(text.trim().lower_ascii())
   rounded = try length.round().to_int()
   Height { millimeters: try Millimeters.of(rounded), units }
 }
@@ -38,9 +38,10 @@ fn read_length(text: Str) -> (F64, Units)? {
   (try read_number(spelled) * 10.0, :metric)
 }
 
-// Unlike `to_float`, this takes no sign and no exponent.
+// Unlike `to_float`, this takes spaces around the number, and no sign or exponent.
 fn read_number(text: Str) -> F64? {
-  if text.bytes.all(byte => byte.is_digit() or byte == '.') { text.to_float() } else { none }
+  number = text.trim()
+  if number.bytes.all(byte => byte.is_digit() or byte == '.') { number.to_float() } else { none }
 }
 
 // Writes a length to the nearest centimeter or inch.
