@@ -133,6 +133,12 @@ test "one card keeps its own words, and fits on A4 and on Letter" with scenarios
   })
 }
 
+test "a browser prints one card on one sheet of Letter" with scenarios {
+  with_tool(() => {
+    expect printer.print(run_command("180 105 --card 2").stdout).fits_on(printer.letter)
+  })
+}
+
 test "a preview shows each card open, with no lines to cut" with scenarios {
   with_tool(() => {
     svg = run_command("180 105 --preview").stdout

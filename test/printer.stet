@@ -55,7 +55,18 @@ pub data Label { words: Text, anchor: Point, size: F64, paint: Text }
 
 // Later marks cover earlier ones. Letters have no shapes here, so a label is left out if its anchor
 // has been painted over, or is on its own color.
-pub data Page { size: Point, marks: List<Mark>, labels: List<Label> }
+// `margin` is what a browser leaves blank on each side of the sheet.
+pub data Page { size: Point, margin: F64, marks: List<Mark>, labels: List<Label> }
+
+// Chromium's, for a file that doesn't set its own.
+const usual_margin = 10.0
+
+pub const a4 = at(210.0, 297.0)
+pub const letter = at(215.9, 279.4)
+
+pub fn Page.fits_on(self, sheet: Point) -> Bool {
+  @size.x + 2.0 * @margin <= sheet.x and @size.y + 2.0 * @margin <= sheet.y
+}
 
 // The position in `marks` of the one that shows at a point.
 pub fn Page.mark_at(self, point: Point) -> Int? {
@@ -70,6 +81,7 @@ pub fn Page.paint_at(self, point: Point) -> Text {
 pub fn Page.around(self, area: Bounds) -> Page {
   Page {
     size: @size,
+    margin: @margin,
     marks: @marks.filter(mark => mark.bounds.overlaps(area)),
     labels: @labels.filter(label => area.has(label.anchor)),
   }
@@ -115,7 +127,8 @@ const known_attributes = """
   """
 
 pub fn print(svg: Str) -> Page {
-  var page = Page { size: at(0.0, 0.0), marks: [], labels: [] }, is_in_defs = false
+  var page = Page { size: at(0.0, 0.0), margin: usual_margin, marks: [], labels: [] }
+  var is_in_defs = false
   var open: List<Style> = [Style { values: Map(), origin: at(0.0, 0.0) }]
   var written = List<(Label, Int)>()  // With how many marks came before each.
   for piece in svg.split('<').list()[1..] {
@@ -132,6 +145,7 @@ pub fn print(svg: Str) -> Page {
     match name {
       "svg" => page.size = style.paper_size()
       "g" | "title" => {}
+      "style" => page.margin = read_number(content.trim_prefix("@page\{margin:").trim_suffix("mm}"))
       "rect" => {
         (width, height) = (style.number("width"), style.number("height"))
         corners = [at(0.0, 0.0), at(width, 0.0), at(width, height), at(0.0, height)]
