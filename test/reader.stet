@@ -41,6 +41,7 @@ pub fn read_cards(svg: Str) -> List<Card> {
 
 pub fn read_card(svg: Str) -> Card {
   [card] = read_cards(svg) else fail Fault { what: "there isn't just one card" }
+  check([printer.a4, printer.letter].all(sheet => card.page.fits_on(sheet)), "it takes two sheets")
   card
 }
 
