@@ -80,16 +80,22 @@ pub fn write(words: Str, baseline: Point, lettering: Lettering) -> Html {
     """
 }
 
-// A whole file that prints at its true size. Its top left corner is (0, 0) in the body.
+// A whole file that prints at its true size. Its top left corner is (0, 0) in the body. It sets its
+// own page margin, since a browser's would leave too little of a Letter sheet for a card.
 pub fn document(title: Str, width: F64, height: F64, body: Html) -> Text {
   (across, down) = (number(width), number(height))
-  file: Html = """
-    <svg xmlns="http://www.w3.org/2000/svg" width="{across}mm" height="{down}mm" viewBox="0 0 {across} {down}" font-family="'Liberation Serif', 'Times New Roman', Times, serif" stroke-linejoin="round" stroke-linecap="round">
+  contents: Html = """
     <title>{title}</title>
     <defs>{hatchings}</defs>
     <rect width="{across}" height="{down}" fill="#fff"/>
-    {body}</svg>
+    {body}
+    """
+
+  // Html can't have a style inside an svg, so this part is plain text. Nothing here is escaped.
+  """
+    <svg xmlns="http://www.w3.org/2000/svg" width="{across}mm" height="{down}mm" viewBox="0 0 {across} {down}" font-family="'Liberation Serif', 'Times New Roman', Times, serif" stroke-linejoin="round" stroke-linecap="round">
+    <style>@page\{margin:4mm}</style>
+    {contents.xml()}</svg>
 
     """
-  file.xml()
 }
