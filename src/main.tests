@@ -124,6 +124,15 @@ test "the words are printed as they were typed, and can't add markup" with scena
   })
 }
 
+test "a Hebrew title reads from right to left, even with a name in Latin letters" with scenarios {
+  with_tool(() => {
+    page = printer.print(run_command("180 105 / יום הולדת Ada שמח! --card 6").stdout)
+    lines = page.labels.filter(label => label.paint == printer.white)
+    expect lines.map(line => (line.words, line.direction))
+      == [("יום הולדת Ada", "rtl"), ("שמח!", "rtl")]
+  })
+}
+
 test "one card keeps its own words, and fits on A4 and on Letter" with scenarios {
   with_tool(() => {
     svg = run_command("180 105 a b c d e f --card 4").stdout

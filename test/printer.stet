@@ -50,8 +50,9 @@ pub data Pen { width: F64, has_round_ends: Bool, is_dashed: Bool, strokes: List<
 // A line, or a filled shape if it has no pen.
 pub data Mark { points: List<Point>, paint: Text, pen: Pen?, bounds: Bounds }
 
-// `anchor` is on the baseline.
-pub data Label { words: Text, anchor: Point, size: F64, paint: Text }
+// `anchor` is on the baseline. The direction decides which end a line's last mark goes at, and the
+// order of words in different scripts.
+pub data Label { words: Text, anchor: Point, size: F64, paint: Text, direction: Text = "ltr" }
 
 // Later marks cover earlier ones. Letters have no shapes here, so a label is left out if its anchor
 // has been painted over, or is on its own color.
@@ -124,6 +125,7 @@ data Style { values: Map<Text, Text>, origin: Point }
 const known_attributes = """
   xmlns width height viewBox class transform d x y fill stroke stroke-width stroke-linejoin
   stroke-linecap stroke-dasharray stroke-dashoffset font-family font-size font-style text-anchor
+  direction
   """
 
 pub fn print(svg: Str) -> Page {
@@ -162,6 +164,7 @@ pub fn print(svg: Str) -> Page {
             anchor: style.corner(),
             size: style.number("font-size"),
             paint: style.text("fill", black),
+            direction: style.text("direction", "ltr"),
           },
           page.marks.size,
         )
