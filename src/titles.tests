@@ -1,4 +1,6 @@
 import random
+import ./film
+import ../test/printer
 
 fn cards(text: Str) -> List<Text> { compose(text).map(title => title.lines.join("|")) }
 
@@ -90,4 +92,36 @@ test "no letter, digit or common mark is wider in Times Italic than is allowed f
   ] {
     for letter in letters.chars { expect 10 * width("{letter}") >= real }
   }
+}
+
+// Which way each card's lines are printed.
+fn directions(text: Str) -> List<Text> {
+  compose(text).map(title => {
+    body = Html.join([ink.draw([:wash(film.edge(), :slate)]), title.draw()])
+    page = printer.print(ink.document("title", 150.0, 130.0, body))
+    Set.of(page.labels.map(label => label.direction)).keys().join(" and ")
+  })
+}
+
+test "a title reads the way its language does, wherever a foreign name or a number falls" {
+  (word, name, direction) = each(
+    ("שמח!", "Ada", "rtl"),
+    ("«سعيد»", "Ada", "rtl"),
+    ("مبارک،", "Маша", "rtl"),
+    ("އުފާވެރި", "Ada", "rtl"),
+    ("𞤀𞤣𞤤𞤢𞤥", "Ada", "rtl"),
+    ("happy!", "שרה", "ltr"),
+    ("«днём»", "ليلى", "ltr"),
+    ("誕生日", "שרה", "ltr"),
+  )
+  count = each(12, 18, 30)
+  var words = List.filled(count, copy word)
+  words[each(0..count / 6)] = copy name
+  words[count - 1] = "5"
+  expect directions(words.join(" ")).all(found => found == direction)
+}
+
+test "each card can have its own language, and the count is always English" {
+  expect directions("Happy birthday! / יום הולדת שמח! / / Again! / مرة أخرى!")
+    == ["ltr", "ltr", "rtl", "ltr", "ltr", "rtl"]
 }
