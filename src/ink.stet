@@ -70,12 +70,13 @@ pub data Lettering {
   tone: Tone = :slate,
   anchor: Literal = "middle",
   style: Literal = "normal",
+  direction: Literal = "ltr",
 }
 
 // `baseline` is where the text's anchor goes.
 pub fn write(words: Str, baseline: Point, lettering: Lettering) -> Html {
   """
-    <text x="{number(baseline.x)}" y="{number(-baseline.y)}" font-size="{number(lettering.size)}" fill="{lettering.tone.paint}" text-anchor="{lettering.anchor}" font-style="{lettering.style}">{words}</text>
+    <text x="{number(baseline.x)}" y="{number(-baseline.y)}" font-size="{number(lettering.size)}" fill="{lettering.tone.paint}" text-anchor="{lettering.anchor}" font-style="{lettering.style}" direction="{lettering.direction}">{words}</text>
 
     """
 }

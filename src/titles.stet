@@ -10,14 +10,32 @@ pub table Problem | message: Str {
   too_many_words  | "that's more words than a title card can hold"
 }
 
-pub data Title { lines: List<Text>, size: F64 }
+pub data Title { lines: List<Text>, size: F64, is_right_to_left: Bool = false }
 
 // A title for each beat. A card with no words counts the dancers in.
 pub fn compose(text: Str) -> List<Title> {
-  cards = share_out(unicode.words(text).map(word => copy word))
+  words = unicode.words(text).map(word => copy word)
+  cards = share_out(words)
   Beat.all.map(beat => {
     own = cards[Int(beat)]
-    set(if own.is_empty() { ["{beat.count}…"] } else { own })
+    if own.is_empty() { return set(["{beat.count}…"]) }
+
+    // A card reads the way that most of its words do, and the whole message settles a tie.
+    lean = if leftward(own) != 0 { leftward(own) } else { leftward(words) }
+    Title { ..set(own), is_right_to_left: lean > 0 }
+  })
+}
+
+// How many more of the words read from right to left than the other way, by their first letters.
+fn leftward(words: [Text]) -> Int {
+  words.sum(word => {
+    letter = word.char_list().first_where(c => unicode.is_letter(c)) else return 0
+
+    // Unicode keeps these blocks for right-to-left scripts.
+    match Int(letter) {
+      0x590..=0x8FF | 0xFB1D..=0xFDFF | 0xFE70..=0xFEFF | 0x10800..=0x10FFF | 0x1E800..=0x1EFFF => 1
+      else => -1
+    }
   })
 }
 
@@ -143,6 +161,7 @@ pub fn Title.draw(self) -> Html {
       size: @size,
       tone: :white,
       style: "italic",
+      direction: if @is_right_to_left { "rtl" } else { "ltr" },
     }))
   }
 
