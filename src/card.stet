@@ -5,6 +5,7 @@ import ./daughter
 import ./diagram
 import ./father
 import ./film
+import ./folding
 import ./height { Couple }
 import ./ink { Picture }
 import ./inspection
@@ -33,7 +34,7 @@ pub fn new(couple: Couple, beat: Beat, take title: Title) -> Card {
   for edit fold in traced.folds {
     if fold.span.left == paper.grid.left { fold.span.left = 0 }
     if fold.span.right == paper.grid.left + paper.grid.width {
-      fold.span.right = stage.to_cells(film.width)
+      fold.span.right = folding.card_width
     }
   }
 

@@ -5,7 +5,7 @@ import ./ink { Picture }
 import ./shapes { Outline, Point, at, box }
 import ./stage { to_mm }
 
-pub const width = 150.0
+pub const width = to_mm(folding.card_width)
 pub const half_height = to_mm(folding.half_card)
 
 pub fn edge() -> Outline { box(0.0, -half_height, width, half_height) }

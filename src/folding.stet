@@ -60,6 +60,8 @@ pub const shoe_height = 3 * cells_per_mm
 pub const shoe_depth = 7 * cells_per_mm
 pub const her_distance = 4 * cells_per_mm  // How far in front of him she stands.
 
+pub const card_width = 150 * cells_per_mm
+
 // From the gutter to the top edge of the card, and to the bottom edge.
 pub const half_card = 130 * cells_per_mm
 pub type Length = Int where 0 <= it <= half_card

@@ -77,7 +77,8 @@ fn stands_on(footing: Footing, folds: [Fold]) -> Bool {
 spec fn is_cell_covered(paper: Sheet, cell: Int) -> Bool {
   face = paper.faces[cell] else return true
   bottom = paper.grid.level(cell)
-  -folding.half_card <= bottom < folding.half_card
+  0 <= paper.grid.x(cell) < folding.card_width
+    and -folding.half_card <= bottom < folding.half_card
     and paper.frame.spot(face, bottom).is_covered()
     and paper.frame.spot(face, bottom + 1).is_covered()
 }
@@ -91,6 +92,7 @@ fn is_covered(paper: Sheet) -> Bool {
     invariant every earlier in 0..cell { is_cell_covered(paper, earlier) }
 
     face = owner else continue
+    if not (0 <= paper.grid.x(cell) < folding.card_width) { return false }
     bottom = paper.grid.level(cell)
     for edge in [bottom, bottom + 1] {
       level = Level.of(edge) else return false

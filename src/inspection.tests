@@ -56,6 +56,13 @@ test "paper that would poke out when shut is found" {
   expect is_covered(sheet.cut_out(posed)) and not is_covered(paper)
 }
 
+test "so is paper that's off either side of the card" {
+  var paper = sheet.cut_out(posed)
+  furthest = 750 - paper.grid.width
+  paper.grid.left = each(-1, 0, furthest, furthest + 1)
+  expect is_covered(paper) == (0 <= paper.grid.left <= furthest)
+}
+
 test "a fold under 4 mm is found" {
   level = posed.frame.level(:her_lower_hand)
   expect flaw_after((edit paper) => paper.paint(posed.lower_hand.left, level, 3, 20, none))

@@ -108,7 +108,8 @@ pub proof fn she_is_carried(sizes: Sizes, beat: Beat) {
   spec before = stance(sizes, beat.previous())
   claim now.left.her_foot.left - before.left.her_foot.left == now.left.ankle - before.left.ankle
   claim now.right.her_foot.left - before.right.her_foot.left == now.right.ankle - before.right.ankle
-  claim if beat.moves == :left { now.left != before.left } else { now.right != before.right }
+  claim if beat.moves == :left { now.left.ankle != before.left.ankle }
+  claim if beat.moves == :right { now.right.ankle != before.right.ankle }
   claim if beat.moves == :left { now.right == before.right } else { now.left == before.left }
 }
 
