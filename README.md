@@ -12,9 +12,11 @@ of silent film, with your words as its titles and a diagram of how far she's bee
     tmp/main 5ft11 3ft5 "May I? / You may / Round / and round / Again! / Happy birthday" --card 3 -o third.svg
     tmp/main 180 105 "Happy birthday, Ada" --preview -o opened.svg
 
-- A height is in centimeters, or has its unit, as in `1.8m`, `71in` or `5ft11`.
+- A height is in centimeters, or has its unit, as in `1.8m`, `71in` or `5ft11`. Put quotes around
+  one with spaces, as in `"3 ft 5 in"`, or the rest of it is taken for words.
 - The words are shared among the cards. To choose the breaks, put a `/` with spaces around it.
-- The whole strip is 91 by 27 cm. `--card N` draws one card, which fits on A4 or Letter.
+- The whole strip is 91 by 27 cm. `--card N` draws one card, which fits on A4 or Letter. Use that
+  for a home printer, since a browser shrinks and crops the strip.
 - `--preview` shows the cards standing open. Without `-o`, the SVG goes to standard output.
 
 ## How near to scale
@@ -46,24 +48,28 @@ bend, bow and reach, so the figures differ from those statures:
   third. Hers never shrinks as she grows. How near the figures come to their statures is only tested.
 - Each step's length in paces is the distance that the foot moves. Turning that into centimeters is
   only tested.
-- Sharing words among the cards, evenly or at slashes, loses, repeats and reorders none, and is refused
-  just when there are more than five slashes. Finding the words and breaking lines are only tested.
+- Sharing words among the cards, evenly or at slashes, loses, repeats and reorders none. More than
+  five slashes are refused. Finding the words, breaking lines and fitting them in are only tested.
 
 **Checked on every run,** on a 0.2 mm grid, before anything is written: the card is one piece, every
 face has all its hinges, both her feet are hinged to the step that his shoes make, nothing pokes out
-when it's shut, and there's no sliver, and no neck under about 2.5 mm. It's proved that no sheet is
-traced into lines without passing, and that every cell of one that passes is inside the covers. The
-other checks are only tested, by spoiling good cards. There are only 241 pairs of sizes on paper, and
-test/every_size.sh shows that all six cards pass for each.
+when it's shut, there's no neck under about 2.5 mm, and no point is under a millimeter wide for more
+than about its last 1.5 mm. It's proved that no sheet is traced into lines without passing, and that
+every cell of one that passes is inside the covers, at their sides too. The other checks are only
+tested, by spoiling good cards. None looks at the sprocket holes, or at how near a fold runs to a cut.
+There are only 241 pairs of sizes on paper, and test/every_size.sh shows that all six cards pass for
+each.
 
 **Only tested:** everything about the SVG. The models in test/ share no code with the program. They
 print a card, read its lines by their ink and its key, and then cut, fold and measure it:
 - Each black line shows, clear of the picture, as solid, dash-dot or dotted, and the key agrees.
-- The card is one piece, with no thin neck or tiny scrap, and it shuts flat and opens square.
+- The card is one piece, with no thin neck, barb or tiny scrap, and it shuts flat and opens square.
+- It fits on one sheet of A4 or Letter, inside a browser's margins.
 - Only he holds her up, and each slipper is printed on its own shoe's toe.
 - His hat and her highest point are as near to scale as is said above.
 
 `stet test` does that for a sample of cards, and `stet run slow/every_card.stet` for all 1,446, in a few
 minutes. The top of her head is measured in her drawing, at every size. For a few requests, the tests
 also read the whole strip, the titles and the diagram. The model printer has no letter shapes, so a
-title's fit rests on a table of Times Italic's widths. Nobody has yet made a card from real paper.
+title's fit rests on a table of Times Italic's widths, and a row of very wide letters from another
+script can overrun its card. Nobody has yet made a card from real paper.

@@ -92,7 +92,7 @@ pub fn document(title: Str, width: F64, height: F64, body: Html) -> Text {
     {body}
     """
 
-  // Html can't have a style inside an svg, so this part is plain text. Nothing here is escaped.
+  // Html can't have a style inside an svg, so this is plain text. Any words belong in `contents`.
   """
     <svg xmlns="http://www.w3.org/2000/svg" width="{across}mm" height="{down}mm" viewBox="0 0 {across} {down}" font-family="'Liberation Serif', 'Times New Roman', Times, serif" stroke-linejoin="round" stroke-linecap="round">
     <style>@page\{margin:4mm}</style>
