@@ -47,6 +47,11 @@ test "his nose isn't joined to his sleeve by a thread of paper" {
   expect workbench.narrowest_bridge(cuts) >= 2.4
 }
 
+test "neither her hem nor his coattail is cut alongside the middle fold" {
+  (child, beat) = each((1050, Beat.one), (1320, Beat.two), (1190, Beat.four))
+  expect workbench.longest_cut_beside_fold(reader.read_card(printed(1800, child, beat))) <= 3.0
+}
+
 test "from card to card, the shoe that's called moves, the other stays, and her feet go with them" {
   set_time_limit(120s)
   cards = Beat.all.map(beat => maker.make(reader.read_card(printed(1800, 750, beat))))

@@ -164,6 +164,34 @@ fn distance(corners: [Point], line: [Point]) -> F64 {
   least
 }
 
+// The longest stretch of any fold, in millimeters, that has a cut less than a millimeter straight
+// above or below it. This looks at every hundredth of a millimeter.
+pub fn longest_cut_beside_fold(card: reader.Card) -> F64 {
+  strokes = card.cuts.flat_map(cut => List.filled_by(cut.size - 1, i => (cut[i], cut[i + 1])))
+  var longest = 0
+  for crease in card.creases {
+    area = printer.bounds([crease.from, crease.to]).widened(1.0)
+    near = strokes.filter(((from, to)) => printer.bounds([from, to]).overlaps(area))
+    var stretch = 0
+    for point in reader.along(crease.from, crease.to, 0.01) {
+      stretch = if near.any(((from, to)) => passes_close(from, to, point)) {
+        stretch + 1
+      } else {
+        0
+      }
+
+      longest = max(longest, stretch)
+    }
+  }
+
+  F64(longest) / 100.0
+}
+
+fn passes_close(from: Point, to: Point, point: Point) -> Bool {
+  (from.x < point.x) != (to.x < point.x)
+    and (from.mix(to, (point.x - from.x) / (to.x - from.x)).y - point.y).abs() < 1.0
+}
+
 // Where a panel is, seen from the side: the paper at y is at `origin + way * y`. The first number
 // is the distance from the wall, and the second the height.
 pub data Placing { origin: (Int, Int), way: (Int, Int) }
