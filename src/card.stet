@@ -8,7 +8,7 @@ import ./film
 import ./folding
 import ./height { Couple }
 import ./ink { Picture }
-import ./inspection
+import ./inspection { Flaw }
 import ./lines
 import ./pattern { Pattern }
 import ./pose { Pose }
@@ -24,10 +24,7 @@ pub data Card { beat: Beat, pose: Pose, pattern: Pattern, title: Title, couple: 
 pub fn new(couple: Couple, beat: Beat, take title: Title) -> Card {
   posed = pose.new(Sizes(couple.parent.millimeters, couple.child.millimeters), beat)
   paper = sheet.cut_out(posed)
-  if inspection.find_flaw(paper, posed.stance) is some(flaw) {
-    panic("card {beat.number()} is faulty: {flaw.message}")
-  }
-
+  if inspection.find_flaw(paper, posed.stance) is some(flaw) { reject(beat, flaw) }
   var traced = pattern.trace(paper)
 
   // The gutter goes on beyond the grid, to the edges of the card.
@@ -38,7 +35,12 @@ pub fn new(couple: Couple, beat: Beat, take title: Title) -> Card {
     }
   }
 
+  if inspection.find_flaw_in_lines(traced) is some(flaw) { reject(beat, flaw) }
   Card { beat, pose: posed, pattern: traced, title, couple }
+}
+
+fn reject(beat: Beat, flaw: Flaw) -> never {
+  panic("card {beat.number()} is faulty: {flaw.message}")
 }
 
 // All that's printed in gray.

@@ -1,9 +1,10 @@
 // Looks over a sheet for anything that would spoil the card. It knows nothing of how the dancers
 // were drawn, so the costumes can change freely.
 import ./folding { Face, Hinge, Level, cells_per_mm }
-import ./pattern { Fold }
+import ./pattern { Fold, Pattern }
+import ./shapes { Point }
 import ./sheet { Sheet }
-import ./stage { Footing, Stance }
+import ./stage { Footing, Stance, to_mm }
 
 pub table Flaw | message: Str {
   in_pieces    | "it would fall into pieces"
@@ -13,6 +14,7 @@ pub table Flaw | message: Str {
   narrow_neck  | "two cuts would be too close together"
   sliver       | "a point would be too thin to cut"
   short_fold   | "a fold would be too short to read"
+  beside_fold  | "a cut would run alongside a fold"
 }
 
 pub fn find_flaw(paper: Sheet, stance: Stance) -> Flaw? {
@@ -197,4 +199,47 @@ fn is_cut_between(paper: Sheet, corner: Int, next_corner: Int) -> Bool {
 
 fn count_pieces(paper: Sheet, region: [Bool]) -> Int {
   paper.grid.pieces(region, (_, _) => true).count
+}
+
+// A cut may be less than `fold_clearance` straight above or below a fold for only this far at a
+// stretch, which is enough to cross it or end it. Both are in millimeters.
+const longest_beside_fold = 3.0
+const fold_clearance = 1.0
+
+// This looks at the lines and not the cells, since tracing can move a cut nearer to a fold.
+pub fn find_flaw_in_lines(traced: Pattern) -> Flaw? {
+  if traced.folds.any(fold => has_cut_alongside(fold, traced.cuts)) { :beside_fold } else { none }
+}
+
+fn has_cut_alongside(fold: Fold, cuts: [List<Point>]) -> Bool {
+  var stretches = List<(F64, F64)>()
+  for cut in cuts {
+    for i in 1..cut.size {
+      (left, right) = part_near(to_mm(fold.level), cut[i - 1], cut[i]) else continue
+      stretch = (max(left, to_mm(fold.span.left)), min(right, to_mm(fold.span.right)))
+      if stretch.0 < stretch.1 { stretches.push(stretch) }
+    }
+  }
+
+  // Stretches that meet are one, whichever cuts they're from and whichever side those are on.
+  var start = -F64.infinity(), end = -F64.infinity()
+  for (left, right) in stretches.sorted_by(stretch => stretch.0) {
+    if left > end { start = left }
+    end = max(end, right)
+    if end - start > longest_beside_fold { return true }
+  }
+
+  false
+}
+
+// The left and right ends of the part of a straight cut that's within the clearance of a level.
+fn part_near(level: F64, from: Point, to: Point) -> (F64, F64)? {
+  (low, high) = (level - fold_clearance, level + fold_clearance)
+  if max(from.y, to.y) <= low or min(from.y, to.y) >= high { return none }
+  [a, b] = [from, to].map(end => {
+    beyond = end.y - end.y.clamp(low, high)
+    if beyond == 0.0 { end.x } else { end.x - beyond * (to.x - from.x) / (to.y - from.y) }
+  }) else panic("a cut has two ends")
+
+  (min(a, b), max(a, b))
 }

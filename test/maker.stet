@@ -19,6 +19,7 @@ pub fn make(card: Card) -> Figures {
   check(workbench.narrowest_bridge(card.cuts) >= 2.4, "it has a thin bridge")
   check(printout.longest_point(5) <= 15, "it has a barb")
   check(printout.has_roomy_scraps(12), "a scrap is too thin to cut out")
+  check(workbench.longest_cut_beside_fold(card) <= 3.0, "a cut runs alongside a fold")
 
   joints = printout.joints()
   gutter = joints.first_where(joint => joint.fold.left == 0) else fail Fault { what: "no gutter" }
