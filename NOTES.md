@@ -18,6 +18,8 @@
    but is under a millimeter wide only for about its last 1.5 mm.
 6. Cuts, mountain folds and valley folds can't be mistaken for each other, or for the picture.
 7. The title cards say my words, all of them and in order, and the diagram's distance is true.
+8. No cut runs alongside a fold, whatever the heights. It may cross one or end it, but is never less
+   than 1 mm straight above or below it for more than 3 mm at a stretch.
 
 ## Other rules
 - A height outside 30 cm to 3 m is refused, as it must have the wrong unit. So is one with a space
@@ -26,6 +28,9 @@
   there's a note on standard error, and the diagram still uses the true heights.
 - The shoes' folds are 3 mm apart, and both shoes share them. So the standing shoe comes out from the
   wall with the stepping one, by up to 7 mm from one card to the next.
+- A dancer who hangs just over the middle fold is cut straight there, up to about 1 mm off the
+  drawing. At the fold's end, as under her hem, blank paper is added. Elsewhere, as at the tip of his
+  coattail, the dancer is trimmed.
 - His step forward is a sixth of his height, or 4/15 of hers if that's less. His step aside is three
   quarters of that.
 - The distance that she's carried is that of the point between her feet, in the parent's units.

@@ -56,14 +56,16 @@ face has all its hinges, both her feet are hinged to the step that his shoes mak
 when it's shut, there's no neck under about 2.5 mm, and no point is under a millimeter wide for more
 than about its last 1.5 mm. It's proved that no sheet is traced into lines without passing, and that
 every cell of one that passes is inside the covers, at their sides too. The other checks are only
-tested, by spoiling good cards. None looks at the sprocket holes, or at how near a fold runs to a cut.
-There are only 241 pairs of sizes on paper, and test/every_size.sh shows that all six cards pass for
-each.
+tested, by spoiling good cards. Then the lines themselves are checked: no fold has a cut less than 1 mm
+straight above or below it for more than 3 mm at a stretch. That check is only tested too, and none
+looks at the sprocket holes. There are only 241 pairs of sizes on paper, and test/every_size.sh shows
+that all six cards pass for each.
 
 **Only tested:** everything about the SVG. The models in test/ share no code with the program. They
 print a card, read its lines by their ink and its key, and then cut, fold and measure it:
 - Each black line shows, clear of the picture, as solid, dash-dot or dotted, and the key agrees.
 - The card is one piece, with no thin neck, barb or tiny scrap, and it shuts flat and opens square.
+- No cut runs alongside a fold.
 - It fits on one sheet of A4 or Letter, inside a browser's margins.
 - Only he holds her up, and each slipper is printed on its own shoe's toe.
 - His hat and her highest point are as near to scale as is said above.

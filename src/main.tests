@@ -4,8 +4,11 @@ import ./xml_rules { is_well_formed }
 import ../test/maker
 import ../test/printer { Bounds }
 import ../test/reader
+import ../test/workbench
 
 fn with_tool(scene: fn()) { scenarios.run(main, autostart: false, scene) }
+
+fn saved(name: Str) -> Text { read_file(name) else panic("{name} wasn't saved") }
 
 test "prints six cards as one SVG, or saves them" with scenarios {
   with_tool(() => {
@@ -64,6 +67,13 @@ test "the strip reads from left to right and from the top down" with scenarios {
       "5 · left foot aside|Carried 79 cm",
       "6 · right foot closes|Carried 90 cm",
     ]
+  })
+}
+
+test "the README's couple are saved with no cut alongside a fold" with scenarios {
+  with_tool(() => {
+    expect run_command("180 105 --card 1 -o hem.svg") == CommandResult {}
+    expect workbench.longest_cut_beside_fold(reader.read_card(saved("hem.svg"))) <= 3.0
   })
 }
 

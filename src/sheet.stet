@@ -55,6 +55,7 @@ pub fn cut_out(posed: Pose) -> Sheet {
   crannies = grid.mask(cell => sheet.faces[cell] is none and not scraps[cell])
   sheet.fill_crannies(scraps)
   sheet.blunt_points(crannies)
+  sheet.clear_gutter()
   sheet
 }
 
@@ -196,6 +197,43 @@ fn Sheet.count_around(self, cell: Int, owner: Face?) -> Int {
   }
 
   count
+}
+
+// A cut may be in this many rows over the gutter, for this many cells at a stretch. That's a little
+// stricter than the inspection, since tracing moves the cuts.
+const rows_by_gutter = 6
+const longest_by_gutter = 14
+
+// A hem or a coattail that hangs just over the gutter would be cut alongside the fold. If that's at
+// the fold's end, the dancer takes the sliver of wall, and the fold ends sooner. Anywhere else that
+// would break the fold in two and leave a loose flap, so the dancer is trimmed.
+fn Sheet.clear_gutter(edit self) {
+  grid = @grid
+  first = grid.cell(grid.left, 0) else panic("the grid spans the gutter")
+  row = List.filled_by(grid.width, column => first + column)
+  for stretch in row.chunks_by(cell => @dancer_over(cell)) {
+    dancer = @dancer_over(stretch[0]) else continue
+    if stretch.size <= longest_by_gutter { continue }
+    is_mid_fold = @is_on_gutter(stretch[0] - 1) and @is_on_gutter(stretch[0] + stretch.size)
+    for cell in stretch {
+      for rise in 0..rows_by_gutter {
+        @faces[cell + rise * grid.width] = if is_mid_fold { :wall } else { dancer }
+      }
+    }
+  }
+}
+
+fn Sheet.is_on_gutter(self, cell: Int) -> Bool { @hinge_above(cell - @grid.width) == :gutter }
+
+// Who hangs close over a cell of the wall that's on the gutter.
+fn Sheet.dancer_over(self, cell: Int) -> Face? {
+  if not @is_on_gutter(cell) { return none }
+  for rise in 1..rows_by_gutter {
+    face = @faces[cell + rise * @grid.width]
+    if face is some(:father | :daughter) { return face }
+  }
+
+  none
 }
 
 // Whether a face can spread to a row without passing the creases that bound it.

@@ -205,7 +205,7 @@ pub fn Printout.joints(self) -> List<Joint> {
   creases = @folds.map(fold => copy [(fold.left, fold.y), (fold.right, fold.y)][..])
   (panels, found) = flood(blocked_by(@cuts + creases, 0))
   @folds.map(fold => {
-    // A cut may run close beside part of a fold, so this looks for a place that's clear.
+    // A cut may come close to a fold for a short way, so this looks for a place that's clear.
     xs = List
       .filled_by(fold.right - fold.left, i => fold.left + i)
       .sorted_by(x => (2 * x - fold.left - fold.right).abs())
