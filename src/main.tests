@@ -114,6 +114,14 @@ test "refuses a height that isn't one" with scenarios {
   })
 }
 
+test "half a height isn't taken for a title" with scenarios {
+  typed = each("6ft 3ft 5in", "180 60 in --card 1", "6ft 3ft 5 Happy birthday", "180 105 cm")
+  with_tool(() => {
+    result = run_command(typed)
+    expect result.exit_code == 2 and result.stdout == "" and result.stderr.contains("quotes")
+  })
+}
+
 test "says when it can't save" with scenarios {
   with_tool(() => {
     result = run_command("180 105 -o missing/cards.svg")
