@@ -1,4 +1,5 @@
 // These tests run the real main on a simulated machine.
+import shlex
 import server/scenarios { CommandResult, read_file, run_command }
 import ./xml_rules { is_well_formed }
 import ../test/maker
@@ -119,6 +120,52 @@ test "half a height isn't taken for a title" with scenarios {
   with_tool(() => {
     result = run_command(typed)
     expect result.exit_code == 2 and result.stdout == "" and result.stderr.contains("quotes")
+  })
+}
+
+test "wherever a child's height is parted into arguments, it's refused and nothing is saved"
+    with scenarios {
+  parts = each(
+    "104.5 cm",
+    "105 CM",
+    "1.05 m",
+    "41 in",
+    "41 \"",
+    "3 ft",
+    "3 ft 5",
+    "3 ft 5.5 in",
+    "3 ' 5 \"",
+  )
+    .words()
+    .list()
+
+  // The first argument ends at `cut`, and the rest are run together or are all apart.
+  cut = each(1..parts.size)
+  (first, rest) = (parts[..cut].join(each("", " ")), parts[cut..].join(each("", " ")))
+  typed = "{shlex.quote(first)} {rest.words().map(part => shlex.quote(part)).join(" ")}"
+  with_tool(() => {
+    result = run_command("6ft {typed} {each("", "Happy birthday")} --card 1 -o card.svg")
+    expect result.exit_code == 2 and read_file("card.svg") is none
+    expect result.stderr.contains("quotes") and result.stderr.contains("\"{first}\"")
+  })
+}
+
+test "words that don't complete a height leave it alone, and so does a blank" with scenarios {
+  set_time_limit(120s)
+  (typed, child, title) = each(
+    ("6ft 3ft '5 years old today'", "3 ft 0 in", "today"),
+    ("180 105 5 today", "105 cm", "today"),
+    ("6ft 3ft 12", "3 ft 0 in", "12"),
+    ("6ft '3ft 5in' 5", "3 ft 5 in", "5"),
+    ("6ft 3ft / 5", "3 ft 0 in", "5"),
+    ("180 105 ''", "105 cm", "six…"),
+    ("180 105 ' \t' cm", "105 cm", "cm"),
+  )
+  with_tool(() => {
+    expect run_command("{typed} --card 6 -o card.svg") == CommandResult {}
+    one = reader.read_card(saved("card.svg"))
+    expect title_of(one) == [title]
+    expect diagram_of(one).any(line => line.ends_with("his partner {child}"))
   })
 }
 
