@@ -1,9 +1,6 @@
 # Notes
 
 ## Open questions
-- **Should words that look like the rest of a height be refused?** Without quotes, `6ft 3ft 5in` is
-  a child of 3 ft with the title "5in", and `180 60 in` is one of 60 cm. We leave it, since a title
-  could begin with "5" or "in". The diagram prints the heights that were used.
 - **What's a word?** We split at any space, even a no-break one, so the "?" of a French question can
   get a card to itself.
 

@@ -13,7 +13,11 @@ of silent film, with your words as its titles and a diagram of how far she's bee
     tmp/main 180 105 "Happy birthday, Ada" --preview -o opened.svg
 
 - A height is in centimeters, or has its unit, as in `1.8m`, `71in` or `5ft11`. Put quotes around
-  one with spaces, as in `"3 ft 5 in"`, or the rest of it is taken for words.
+  one with spaces, as in `"3 ft 5 in"`.
+- If the child's height and the first argument of the words, joined by a space, would be accepted as a
+  height, the request is refused. A blank argument is never part of a height. So `6ft 3ft 5in` and
+  `6ft 3ft 5 Happy birthday` need quotes round the whole height or the whole title, while
+  `6ft 3ft "5 years old today"` is fine. For a title that's just "5", write `6ft 3ft / 5`.
 - The words are shared among the cards. To choose the breaks, put a `/` with spaces around it.
 - The whole strip is 91 by 27 cm. `--card N` draws one card, which fits on A4 or Letter. Use that
   for a home printer, since a browser shrinks and crops the strip.

@@ -18,6 +18,11 @@ pub fn parse(text: Str) -> Height? {
   Height { millimeters: try Millimeters.of(rounded), units }
 }
 
+// Whether two arguments could be one height that was typed without quotes.
+pub fn is_in_halves(first: Str, second: Str) -> Bool {
+  not first.is_blank() and not second.is_blank() and parse("{first} {second}") is not none
+}
+
 fn read_length(text: Str) -> (F64, Units)? {
   spelled = text.replace("'", "ft").replace("\"", "in")
   if spelled.cut_text("ft") is (feet, some(rest)) {

@@ -32,6 +32,11 @@ test "a space is fine at either end and beside a unit, but never inside a number
   }
 }
 
+test "a blank is never half of a height" {
+  blank = each("", " ", "\t", "\r\n", "\u{b}", "\u{c}", "\u{a0}")
+  expect not is_in_halves("105", blank) and not is_in_halves(blank, "105")
+}
+
 test "a height reads back as it's described" {
   typed = each("30 cm", "104 cm", "300 cm", "1 ft 0 in", "3 ft 5 in", "5 ft 11 in")
   expect parse(typed)?.describe() == typed

@@ -44,6 +44,12 @@ fn read_height(whose: Str, typed: Str) -> Height {
 
 fn run(options: Options) {
   parent = read_height("parent", options.parent)
+  if options.words.first() is some(word) and height.is_in_halves(options.child, word) {
+    fail Failure.bad_request(
+      "\"{options.child}\" and \"{word}\" could be one height, so put quotes round the whole height or the whole title"
+    )
+  }
+
   child = read_height("child", options.child)
   captions = titles.compose(options.words.join(" ")) catch problem {
     fail Failure.bad_request(problem.message)

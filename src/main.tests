@@ -123,6 +123,15 @@ test "half a height isn't taken for a title" with scenarios {
   })
 }
 
+test "the message shows both halves" with scenarios {
+  with_tool(() => {
+    expect run_command("6ft 3ft 5in") == CommandResult {
+      exit_code: 2,
+      stderr: "papas-shoes: \"3ft\" and \"5in\" could be one height, so put quotes round the whole height or the whole title\n",
+    }
+  })
+}
+
 test "wherever a child's height is parted into arguments, it's refused and nothing is saved"
     with scenarios {
   parts = each(
