@@ -198,6 +198,15 @@ test "the words are printed as they were typed, and can't add markup" with scena
   })
 }
 
+test "a French question mark stays with its word" with scenarios {
+  set_time_limit(120s)
+  with_tool(() => {
+    expect run_command("180 105 'Tu danses\u{a0}?' -o french.svg") == CommandResult {}
+    expect reader.read_cards(saved("french.svg"))[4..].map(one => title_of(one).join("|"))
+      == ["Tu", "danses\u{a0}?"]
+  })
+}
+
 test "a Hebrew title reads from right to left, even with a name in Latin letters" with scenarios {
   with_tool(() => {
     page = printer.print(run_command("180 105 / יום הולדת Ada שמח! --card 6").stdout)
