@@ -21,6 +21,40 @@ test "a slash by itself starts a new card" {
   expect compose("a / b / c / d / e / f / g") fails Problem.too_many_cards
 }
 
+const no_break_spaces = ["\u{a0}", "\u{202f}"]
+const other_spaces = [" ", "\t", "\n", "\u{85}", "\u{2007}", "\u{2009}", "\u{3000}"]
+
+test "a run of spaces parts two words unless it's all no-break, and is dropped at either end" {
+  spaces = List.filled_by(each(1..=3), _ => each(no_break_spaces[..] + other_spaces[..]))
+  gap = spaces.join("")
+  ending = cards("{gap}Tu{gap}danses{gap}")[3..]
+  if spaces.all(space => no_break_spaces.has(space)) {
+    expect ending == ["four…", "five…", "Tu{gap}danses"]
+  } else {
+    expect ending == ["four…", "Tu", "danses"]
+  }
+
+  expect cards(gap) == cards("")
+}
+
+test "a slash that's tied to a word doesn't start a card" {
+  tie = each(no_break_spaces)
+  expect cards("oui{tie}/ non")[3..] == ["four…", "oui{tie}/", "non"]
+  expect cards("oui {tie}/{tie} non merci")[3..] == ["four…", "oui", "non merci"]
+}
+
+test "wherever it falls on a line, a no-break space is printed and isn't broken at" {
+  word = "danses{each(no_break_spaces)}?"
+  text = "{"tu ".repeat(each(0..30))}{word} Oui"
+  expect compose("/ {text}")[5].lines.join(" ") == text
+}
+
+test "a no-break space takes no more room than a plain one" {
+  expect compose("/ Tu danses{each(no_break_spaces)}? Oui")[5].size
+    == compose("/ Tu danses ? Oui")[5].size
+  expect width(each(no_break_spaces)) == width(" ")
+}
+
 test "a long title wraps, and a very long word is broken" {
   expect cards("/ One evening, when the gramophone was wound")[5]
     == "One evening, when the|gramophone was wound"
