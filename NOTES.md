@@ -1,8 +1,7 @@
 # Notes
 
 ## Open questions
-- **What's a word?** We split at any space, even a no-break one, so the "?" of a French question can
-  get a card to itself.
+None.
 
 ## Rules that must always hold
 1. Every card stays in one piece, apart from its scraps: the sprocket holes, and the gaps that the
@@ -31,6 +30,7 @@
 - His step forward is a sixth of his height, or 4/15 of hers if that's less. His step aside is three
   quarters of that.
 - The distance that she's carried is that of the point between her feet, in the parent's units.
+- A no-break space at either end of a word is dropped.
 - Text with no spaces is one word, so unspaced Chinese or Japanese all goes on the last card.
 - With fewer than six words or groups, they go on the last cards. A card with none shows its count,
   as in "one…".

@@ -14,7 +14,7 @@ pub data Title { lines: List<Text>, size: F64, is_right_to_left: Bool = false }
 
 // A title for each beat. A card with no words counts the dancers in.
 pub fn compose(text: Str) -> List<Title> {
-  words = unicode.words(text).map(word => copy word)
+  words = find_words(text)
   cards = share_out(words)
   Beat.all.map(beat => {
     own = cards[Int(beat)]
@@ -25,6 +25,16 @@ pub fn compose(text: Str) -> List<Title> {
     Title { ..set(own), is_right_to_left: lean > 0 }
   })
 }
+
+// A no-break space is kept inside a word, and dropped at either end of one.
+fn find_words(text: Str) -> List<Text> {
+  unicode
+    .split_where(text, c => c.is_space() and not is_no_break(c))
+    .map(word => copy unicode.trim(word))
+    .filter(word => not word.is_empty())
+}
+
+fn is_no_break(c: Char) -> Bool { c is '\u{a0}' | '\u{202f}' }
 
 // How many more of the words read from right to left than the other way, by their first letters.
 fn leftward(words: [Text]) -> Int {
@@ -138,6 +148,8 @@ fn wrap(words: [Text], room: Int) -> List<Text> {
 fn width(text: Str) -> Int {
   unicode.graphemes(text).list().sum(letter => if unicode.display_width(letter) > 1 {
     120
+  } else if letter.chars.all(is_no_break) {
+    32
   } else if letter.size > 1 {
     80
   } else {

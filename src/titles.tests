@@ -101,7 +101,7 @@ test "however they fall on the line, short words stay whole" (seed: u64) {
 }
 
 test "whatever the letters, breaking lines loses none and overruns no line" (text: Text, room: u8) {
-  words = unicode.words(text).map(word => copy word)
+  words = find_words(text)
   lines = wrap(words, 120 + Int(room))
   expect lines.join("").replace(" ", "") == words.join("")
   expect lines.all(line => width(line) <= 120 + Int(room))
