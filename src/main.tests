@@ -198,6 +198,14 @@ test "the words are printed as they were typed, and can't add markup" with scena
   })
 }
 
+test "a name in Latin-1 is refused, and not printed as rubbish" with scenarios {
+  with_tool(() => {
+    result = run_command("180 105 {system.decode_file_name([0x5A, 0x6F, 0xEB])} -o cards.svg")
+    expect result.exit_code == 2 and result.stderr.contains("UTF-8")
+    expect result.stdout == "" and read_file("cards.svg") is none
+  })
+}
+
 test "a French question mark stays with its word" with scenarios {
   set_time_limit(120s)
   with_tool(() => {
