@@ -1,4 +1,5 @@
 // These tests run the real main on a simulated machine.
+import codec
 import shlex
 import server/scenarios { CommandResult, read_file, run_command }
 import ./xml_rules { is_well_formed }
@@ -203,6 +204,54 @@ test "a name in Latin-1 is refused, and not printed as rubbish" with scenarios {
     result = run_command("180 105 {system.decode_file_name([0x5A, 0x6F, 0xEB])} -o cards.svg")
     expect result.exit_code == 2 and result.stderr.contains("UTF-8")
     expect result.stdout == "" and read_file("cards.svg") is none
+  })
+}
+
+// Asks for the last card, with these bytes in the middle of its one word.
+fn run_with_bytes(bytes: [u8]) -> CommandResult {
+  run_command(
+    "180 105 / {shlex.quote(system.decode_file_name(concat(["a", bytes, "z"])))} --card 6"
+  )
+}
+
+fn is_refusal(result: CommandResult, why: Str) -> Bool {
+  result.exit_code == 2 and result.stdout == "" and result.stderr.contains(why)
+}
+
+test "any byte in a word is printed as it was typed, or I'm told why not" with scenarios {
+  set_time_limit(120s)
+
+  // No argument can hold a 0. The letters and digits are left to the other tests.
+  byte = u8(each(1..=255))
+  if byte.is_letter() or byte.is_digit() { return }
+  with_tool(() => {
+    result = run_with_bytes([byte])
+    if byte >= 0x80 {
+      expect is_refusal(result, "UTF-8")
+    } else if byte is 1..=8 | 14..=31 {
+      expect is_refusal(result, "can't be printed")
+    } else {
+      shown = if byte is 9..=13 { ' ' } else { Char(byte) }
+      expect title_of(reader.read_card(result.stdout)) == ["a{shown}z"]
+    }
+  })
+}
+
+test "so is a longer sequence, even one that looks like an escaped byte" with scenarios {
+  set_time_limit(120s)
+  with_tool(() => {
+    // Cut short, too long, half of a surrogate pair and beyond Unicode.
+    for bytes in ["e282", "c0af", "eda080", "f4908080"].filter_map(hex => codec.from_hex(hex)) {
+      expect is_refusal(run_with_bytes(bytes), "UTF-8")
+    }
+
+    for letter in ["\u{fffe}", "\u{ffff}"] {
+      expect is_refusal(run_with_bytes(letter), "can't be printed")
+    }
+
+    for letter in ["ë", "舞", "💃", "\u{e000}", "\u{fffd}", "\u{10feeb}"] {
+      expect title_of(reader.read_card(run_with_bytes(letter).stdout)) == ["a{letter}z"]
+    }
   })
 }
 
