@@ -13,7 +13,8 @@ None.
 5. Nothing is too thin to cut by hand, which means under about 2.5 mm. A point may taper below that,
    but is under a millimeter wide only for about its last 1.5 mm.
 6. Cuts, mountain folds and valley folds can't be mistaken for each other, or for the picture.
-7. The title cards say my words, all of them and in order, and the diagram's distance is true.
+7. The title cards say my words as I typed them, all of them and in order, or I'm told why not. The
+   diagram's distance is true.
 8. No cut runs alongside a fold, whatever the heights. It may cross one or end it, but is never less
    than 1 mm straight above or below it for more than 3 mm at a stretch.
 

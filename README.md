@@ -20,6 +20,8 @@ of silent film, with your words as its titles and a diagram of how far she's bee
   `6ft 3ft "5 years old today"` is fine. For a title that's just "5", write `6ft 3ft / 5`.
 - The words are shared among the cards. To choose the breaks, put a `/` with spaces around it.
   A no-break space (U+00A0 or U+202F) inside a word keeps it one word, as in a French "danses ?".
+- Words that aren't in UTF-8 are refused. So are those with a character that an SVG can't hold: a
+  control code below U+0020 that isn't white space, U+FFFE or U+FFFF.
 - The whole strip is 91 by 27 cm. `--card N` draws one card, which fits on A4 or Letter. Use that
   for a home printer, since a browser shrinks and crops the strip.
 - `--preview` shows the cards standing open. Without `-o`, the SVG goes to standard output.

@@ -73,6 +73,11 @@ pub data Lettering {
   direction: Literal = "ltr",
 }
 
+// An SVG can't hold most control characters, nor U+FFFE or U+FFFF. `document` would replace them.
+pub fn can_write(word: Str) -> Bool {
+  word.chars.all(c => c >= ' ' and c is not '\u{fffe}' | '\u{ffff}')
+}
+
 // `baseline` is where the text's anchor goes.
 pub fn write(words: Str, baseline: Point, lettering: Lettering) -> Html {
   """

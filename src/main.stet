@@ -42,6 +42,12 @@ fn read_height(whose: Str, typed: Str) -> Height {
   )
 }
 
+// The arguments arrive with any bytes that aren't UTF-8 escaped, so this goes back to the bytes.
+fn read_words(arguments: [Text]) -> Text {
+  system.raw_name_bytes(arguments.join(" ")).into_text()
+    else fail Failure.bad_request("the words aren't in UTF-8, so they'd be printed as rubbish")
+}
+
 fn run(options: Options) {
   parent = read_height("parent", options.parent)
   if options.words.first() is some(word) and height.is_in_halves(options.child, word) {
@@ -51,9 +57,8 @@ fn run(options: Options) {
   }
 
   child = read_height("child", options.child)
-  captions = titles.compose(options.words.join(" ")) catch problem {
-    fail Failure.bad_request(problem.message)
-  }
+  words = read_words(options.words)
+  captions = titles.compose(words) catch problem { fail Failure.bad_request(problem.message) }
 
   beats = Beat.all.filter(beat => options.card is none or options.card == beat.number())
   cards = beats.map(beat => card.new(Couple { parent, child }, beat, captions[Int(beat)]))

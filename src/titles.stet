@@ -8,6 +8,7 @@ import ./waltz { Beat }
 pub table Problem | message: Str {
   too_many_cards  | "there are only six title cards, so at most five slashes"
   too_many_words  | "that's more words than a title card can hold"
+  unprintable     | "the words have a character that can't be printed, such as a control code"
 }
 
 pub data Title { lines: List<Text>, size: F64, is_right_to_left: Bool = false }
@@ -15,6 +16,7 @@ pub data Title { lines: List<Text>, size: F64, is_right_to_left: Bool = false }
 // A title for each beat. A card with no words counts the dancers in.
 pub fn compose(text: Str) -> List<Title> {
   words = find_words(text)
+  if not words.all(ink.can_write) { fail Problem.unprintable }
   cards = share_out(words)
   Beat.all.map(beat => {
     own = cards[Int(beat)]
