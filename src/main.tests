@@ -10,7 +10,14 @@ import ../test/workbench
 
 fn with_tool(scene: fn()) { scenarios.run(main, autostart: false, scene) }
 
-fn saved(name: Str) -> Text { read_file(name) else panic("{name} wasn't saved") }
+// Expects a request to save just what it prints. This returns the printed copy, since a thorough
+// run damages files, and the model printer panics at an SVG that it doesn't know.
+fn print_and_save(typed: Str, name: Str) -> Text {
+  printed = run_command(typed).stdout
+  expect run_command("{typed} -o {name}") == CommandResult {}
+  expect read_file(name) == printed
+  printed
+}
 
 test "prints six cards as one SVG, or saves them" with scenarios {
   with_tool(() => {
@@ -74,8 +81,8 @@ test "the strip reads from left to right and from the top down" with scenarios {
 
 test "the README's couple are saved with no cut alongside a fold" with scenarios {
   with_tool(() => {
-    expect run_command("180 105 --card 1 -o hem.svg") == CommandResult {}
-    expect workbench.longest_cut_beside_fold(reader.read_card(saved("hem.svg"))) <= 3.0
+    one = reader.read_card(print_and_save("180 105 --card 1", "hem.svg"))
+    expect workbench.longest_cut_beside_fold(one) <= 3.0
   })
 }
 
@@ -172,8 +179,7 @@ test "words that don't complete a height leave it alone, and so does a blank" wi
     ("180 105 ' \t' cm", "105 cm", "cm"),
   )
   with_tool(() => {
-    expect run_command("{typed} --card 6 -o card.svg") == CommandResult {}
-    one = reader.read_card(saved("card.svg"))
+    one = reader.read_card(print_and_save("{typed} --card 6", "card.svg"))
     expect title_of(one) == [title]
     expect diagram_of(one).any(line => line.ends_with("his partner {child}"))
   })
@@ -258,9 +264,8 @@ test "so is a longer sequence, even one that looks like an escaped byte" with sc
 test "a French question mark stays with its word" with scenarios {
   set_time_limit(120s)
   with_tool(() => {
-    expect run_command("180 105 'Tu danses\u{a0}?' -o french.svg") == CommandResult {}
-    expect reader.read_cards(saved("french.svg"))[4..].map(one => title_of(one).join("|"))
-      == ["Tu", "danses\u{a0}?"]
+    cards = reader.read_cards(print_and_save("180 105 'Tu danses\u{a0}?'", "french.svg"))
+    expect cards[4..].map(one => title_of(one).join("|")) == ["Tu", "danses\u{a0}?"]
   })
 }
 
