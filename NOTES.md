@@ -1,7 +1,9 @@
 # Notes
 
 ## Open questions
-None.
+- **Should a control code in the words be refused?** An SVG can't hold one, and the cards have to say
+  my words as I typed them, so we refuse it, like bytes that aren't UTF-8. We could print "�" in its
+  place, with a warning.
 
 ## Rules that must always hold
 1. Every card stays in one piece, apart from its scraps: the sprocket holes, and the gaps that the
@@ -25,6 +27,7 @@ None.
   there's a note on standard error, and the diagram still uses the true heights.
 - The shoes' folds are 3 mm apart, and both shoes share them. So the standing shoe comes out from the
   wall with the stepping one, by up to 7 mm from one card to the next.
+- Some cards have a stub of wall under his coattails that's only about 2.5 mm high.
 - A dancer who hangs just over the middle fold is cut straight there, up to about 1 mm off the
   drawing. At the fold's end, as under her hem, blank paper is added. Elsewhere, as at the tip of his
   coattail, the dancer is trimmed.
