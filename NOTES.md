@@ -1,9 +1,8 @@
 # Notes
 
 ## Open questions
-- **Should a control code in the words be refused?** An SVG can't hold one, and the cards have to say
-  my words as I typed them, so we refuse it, like bytes that aren't UTF-8. We could print "�" in its
-  place, with a warning.
+- **Is 162.6 cm "taller" than 5ft4?** That's 162.56 cm, and we compare her true heights as typed, so
+  162.6 at one birthday and 5ft4 at the next is refused. We could let a millimeter pass as equal.
 
 ## Rules that must always hold
 1. Every card stays in one piece, apart from its scraps: the sprocket holes, and the gaps that the
@@ -19,6 +18,11 @@
    diagram's distance is true.
 8. No cut runs alongside a fold, whatever the heights. It may cross one or end it, but is never less
    than 1 mm straight above or below it for more than 3 mm at a stretch.
+9. Every mark on the door frame is at her true height, to its card's scale, with a label that I can
+   read, whatever the heights and however many. No cut or fold touches a mark or a label, or could
+   be mistaken for one.
+10. Birthdays never change a cut or a fold. Each card has exactly those of the plain card for its
+    beat and heights.
 
 ## Other rules
 - A height outside 30 cm to 3 m is refused, as it must have the wrong unit. So is one with a space
@@ -34,6 +38,13 @@
 - His step forward is a sixth of his height, or 4/15 of hers if that's less. His step aside is three
   quarters of that.
 - The distance that she's carried is that of the point between her feet, in the parent's units.
+- The door frame takes the place of the right-hand window and the palm, so the moon rises in the
+  other window.
+- A mark's label gives her height as the diagram does: to the nearest millimeter, and then in whole
+  centimeters, or feet and inches. So `1.61m` is "161 cm", and `41in` is "3 ft 5 in".
+- How much she has grown comes from the heights as they were typed, and a half rounds up. So it can
+  differ by one from the difference between two labels.
+- `--age` itself is refused if it's given twice.
 - A no-break space at either end of a word is dropped.
 - Text with no spaces is one word, so unspaced Chinese or Japanese all goes on the last card.
 - With fewer than six words or groups, they go on the last cards. A card with none shows its count,
