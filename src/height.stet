@@ -5,7 +5,11 @@ pub type Millimeters = Int where 300 <= it <= 3000
 
 // A height remembers its units, so that the cards can answer in the same ones.
 pub type Units = metric | imperial
-pub data Height { millimeters: Millimeters, units: Units }
+pub data Height { millimeters: Millimeters, units: Units, remainder: Remainder = 0 }
+
+// What was lost in rounding to millimeters, in nanometers. Comparing two heights needs it.
+pub type Remainder = Int where -500_000 <= it <= 500_000
+const nanometers_per_mm = 1_000_000
 
 pub data Couple { parent: Height, child: Height }
 
@@ -14,9 +18,13 @@ const inch = 25.4
 // Reads a height such as 180, 180cm, 1.8m, 71in, 5ft11 or 5'11". A bare number is in centimeters.
 pub fn parse(text: Str) -> Height? {
   (length, units) = try read_length(text.trim().lower_ascii())
-  rounded = try length.round().to_int()
-  Height { millimeters: try Millimeters.of(rounded), units }
+  millimeters = try Millimeters.of(try length.round().to_int())
+  lost = (length - F64(millimeters)) * F64(nanometers_per_mm)
+  Height { millimeters, units, remainder: lost.round().to_int() else panic("a height is finite") }
 }
+
+// The true height. A whole number lets 5ft4 equal 162.56 cm, and half an inch be exactly half.
+pub fn Height.nanometers(self) -> Int { @millimeters * nanometers_per_mm + @remainder }
 
 // Whether two arguments could be one height that was typed without quotes.
 pub fn is_in_halves(first: Str, second: Str) -> Bool {
@@ -62,3 +70,12 @@ pub fn Units.describe(self, millimeters: F64) -> Text {
 }
 
 pub fn Height.describe(self) -> Text { @units.describe(F64(@millimeters)) }
+
+// How much taller this is, in whole centimeters or inches of its own, or none if that's zero.
+pub fn Height.describe_growth(self, since: Height) -> Text? {
+  require since.nanometers() <= @nanometers()
+
+  unit = if @units == :metric { 10_000_000 } else { 25_400_000 }
+  count = (@nanometers() - since.nanometers() + unit / 2) / unit
+  if count == 0 { none } else { @units.describe(F64(count * unit) / F64(nanometers_per_mm)) }
+}

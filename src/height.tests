@@ -1,12 +1,13 @@
 test "reads metric heights" {
-  expect parse(each("180", "180cm", "180 CM", "1.8m", "180.04"))
+  expect parse(each("180", "180cm", "180 CM", "1.8m"))
     == Height { millimeters: 1800, units: :metric }
+  expect parse("180.04") == Height { millimeters: 1800, units: :metric, remainder: 400_000 }
 }
 
 test "reads feet and inches" {
   expect parse(each("71in", "71\"", "5ft11", "5ft 11in", "5'11", "5'11\""))
-    == Height { millimeters: 1803, units: :imperial }
-  expect parse("6ft") == Height { millimeters: 1829, units: :imperial }
+    == Height { millimeters: 1803, units: :imperial, remainder: 400_000 }
+  expect parse("6ft") == Height { millimeters: 1829, units: :imperial, remainder: -200_000 }
 }
 
 test "refuses what isn't a person's height" {
@@ -45,3 +46,34 @@ test "a height reads back as it's described" {
 test "any text is read or refused" (text: Text) { _ = parse(text) }
 
 expect Units.imperial.describe(250.0) == "10 in"
+
+fn growth(before: Str, after: Str) -> Text? {
+  (some(then), some(now)) = (parse(before), parse(after)) else panic("two heights")
+  now.describe_growth(then)
+}
+
+test "growth is rounded once, in the later height's units" {
+  (before, after, grown) = each(
+    ("98", "105", "7 cm"),
+    ("98.4", "104.6", "6 cm"),
+    ("104.5", "105", "1 cm"),
+    ("3ft", "105", "14 cm"),
+    ("98", "3ft5", "2 in"),
+    ("50", "3ft5", "1 ft 9 in"),
+  )
+  expect growth(before, after) == grown
+}
+
+test "growth that rounds to zero is none, even if whole millimeters would round up" {
+  (before, after) =
+    each(("105", "105"), ("162.56", "5ft4"), ("104.4", "104.8"), ("104.64", "105.06"))
+  expect growth(before, after) is none
+}
+
+test "half an inch rounds up, and a sixteenth less rounds down, at every height" {
+  for sixteenths in 12 * 16..117 * 16 {
+    [before, nearly, half] =
+      [0, 7, 8].map(more => "{F64(sixteenths + more) / 16.0}in") else panic("three heights")
+    expect growth(before, nearly) is none and growth(before, half) == "1 in"
+  }
+}
