@@ -1,6 +1,7 @@
 // One card, in millimeters from the left end of its gutter.
 import markup
 import ./ballroom
+import ./birthdays { Birthday }
 import ./daughter
 import ./diagram
 import ./father
@@ -18,10 +19,22 @@ import ./stage { Sizes, to_mm }
 import ./titles { Title }
 import ./waltz { Beat }
 
-pub data Card { beat: Beat, pose: Pose, pattern: Pattern, title: Title, couple: Couple }
+pub data Card {
+  beat: Beat,
+  pose: Pose,
+  pattern: Pattern,
+  title: Title,
+  couple: Couple,
+  history: List<Birthday>,  // Youngest first, ending with this card's. A plain card has none.
+}
 
 // Only a bug could make a flaw, since test/every_size.sh tries every card that there is.
-pub fn new(couple: Couple, beat: Beat, take title: Title) -> Card {
+pub fn new(
+  couple: Couple,
+  beat: Beat,
+  take title: Title,
+  take history: List<Birthday> = [],
+) -> Card {
   posed = pose.new(Sizes(couple.parent.millimeters, couple.child.millimeters), beat)
   paper = sheet.cut_out(posed)
   if inspection.find_flaw(paper, posed.stance) is some(flaw) { reject(beat, flaw) }
@@ -36,7 +49,7 @@ pub fn new(couple: Couple, beat: Beat, take title: Title) -> Card {
   }
 
   if inspection.find_flaw_in_lines(traced) is some(flaw) { reject(beat, flaw) }
-  Card { beat, pose: posed, pattern: traced, title, couple }
+  Card { beat, pose: posed, pattern: traced, title, couple, history }
 }
 
 fn reject(beat: Beat, flaw: Flaw) -> never {
@@ -46,7 +59,8 @@ fn reject(beat: Beat, flaw: Flaw) -> never {
 // All that's printed in gray.
 pub fn Card.artwork(self) -> Html {
   scene = ink.draw(film.stock() + ballroom.picture(@beat, @pose.swing) + @dancers())
-  "{scene}{@title.draw()}{diagram.draw(@couple, @beat)}{lines.key(shapes.at(116.0, -94.0))}"
+  measures = diagram.draw(@couple, @beat, birthdays.caption(@history))
+  "{scene}{@title.draw()}{measures}{lines.key(shapes.at(116.0, -94.0))}"
 }
 
 // The dancers, on white. The hat strap isn't covered, so it blends in with the wall behind it.

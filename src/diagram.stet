@@ -19,14 +19,14 @@ fn her_position(beat: Beat) -> Point { position(beat, :left).mix(position(beat, 
 // Her path from the start to the end of a beat.
 fn path(through: Beat) -> List<Point> { [start] + Beat.all[..through.number()].map(her_position) }
 
-pub fn draw(couple: Couple, beat: Beat) -> Html {
+pub fn draw(couple: Couple, beat: Beat, age_caption: Text? = none) -> Html {
   (parent, child) = (couple.parent.millimeters, couple.child.millimeters)
   units = couple.parent.units
   so_far = units.describe(waltz.carried(parent, child, beat))
   in_all = units.describe(waltz.carried(parent, child, :six))
   stride = units.describe(4.0 * waltz.pace_in_mm(parent, child))
   small = Lettering { size: 3.1, anchor: "start" }
-  Html.join([
+  var parts: List<Html> = [
     ink.draw(plan(beat)),
     ink.write(stride, start + at(2.0 * pace, -21.0), Lettering { size: 2.6 }),
     ink.write("{beat.number()} · {beat.call}", at(44.0, -94.0), Lettering {
@@ -38,10 +38,15 @@ pub fn draw(couple: Couple, beat: Beat) -> Html {
     ink.write("of {in_all} round the box, without taking a step", at(44.0, -107.4), small),
     ink.write(
       "Papa {couple.parent.describe()} · his partner {couple.child.describe()}",
-      at(44.0, -113.4),
+      at(44.0, if age_caption is none { -113.4 } else { -111.3 }),
       Lettering { ..small, style: "italic" },
     ),
-  ])
+  ]
+  if age_caption is some(words) {
+    parts.push(ink.write(words, at(44.0, -115.9), Lettering { ..small, size: 3.6 }))
+  }
+
+  Html.join(parts)
 }
 
 fn plan(beat: Beat) -> Picture {

@@ -2,6 +2,7 @@
 import cli
 import io
 import system
+import ./birthdays { Age, Birthday }
 import ./card
 import ./height { Couple, Height }
 import ./inspection
@@ -19,16 +20,24 @@ claim before pattern.trace(traced) {
 
 // Draws six pop-up cards of a child waltzing on her father's shoes, as an SVG to cut and fold.
 data Options {
-  parent: Text,       // the parent's height, such as 180, 1.8m or 5ft11
-  child: Text,        // the child's height
-  words: List<Text>,  // for the title cards; a / by itself starts a new card
-  card: CardNumber?,  // draw just this card, which fits on A4 or Letter
-  preview: Bool,      // show the cards standing open, instead of flat for cutting
-  out: cli.File?,     // save to this file instead of printing
+  parent: Text,         // the parent's height, such as 180, 1.8m or 5ft11
+  child: Text,          // the child's height
+  words: List<Text>,    // for the title cards; a / by itself starts a new card
+  age: Age?,            // her age now
+  earlier: List<Text>,  // an earlier birthday, such as 4:98, up to 18 times
+  card: CardNumber?,    // draw just this card, which fits on A4 or Letter
+  preview: Bool,        // show the cards standing open, instead of flat for cutting
+  out: cli.File?,       // save to this file instead of printing
 }
 
 Options is cli.Cli {
-  parent as "PARENT", child as "CHILD", words as "WORDS", card as "--card N", out as "-o --out"
+  parent as "PARENT",
+  child as "CHILD",
+  words as "WORDS",
+  age as "--age N",
+  earlier as "--earlier AGE:HEIGHT",
+  card as "--card N",
+  out as "-o --out"
 }
 
 type CardNumber = Int where 1 <= it <= 6
@@ -48,6 +57,25 @@ fn read_words(arguments: [Text]) -> Text {
     else fail Failure.bad_request("the words aren't in UTF-8, so they'd be printed as rubbish")
 }
 
+fn read_birthday(typed: Str) -> Birthday {
+  birthdays.parse(typed) else fail Failure.bad_request(
+    "an --earlier birthday should be an age from 0 to 99 and a height from 30 cm to 3 m, as in 4:98 or 4:3ft2, but is \"{typed}\""
+  )
+}
+
+// Youngest first, ending with today's. Without --age there are none.
+fn read_birthdays(options: Options, child: Height) -> List<Birthday> {
+  age = options.age else {
+    if options.earlier.is_empty() { return [] }
+    fail Failure.bad_request("--earlier needs --age, for how old she is now")
+  }
+
+  earlier = options.earlier.map(typed => read_birthday(typed))
+  birthdays.in_order(earlier, Birthday { age, height: child }) catch problem {
+    fail Failure.bad_request(problem.message())
+  }
+}
+
 fn run(options: Options) {
   parent = read_height("parent", options.parent)
   if options.words.first() is some(word) and height.is_in_halves(options.child, word) {
@@ -57,11 +85,12 @@ fn run(options: Options) {
   }
 
   child = read_height("child", options.child)
+  history = read_birthdays(options, child)
   words = read_words(options.words)
   captions = titles.compose(words) catch problem { fail Failure.bad_request(problem.message) }
 
   beats = Beat.all.filter(beat => options.card is none or options.card == beat.number())
-  cards = beats.map(beat => card.new(Couple { parent, child }, beat, captions[Int(beat)]))
+  cards = beats.map(beat => card.new(Couple { parent, child }, beat, captions[Int(beat)], history))
   svg = if options.preview { preview.gallery(cards) } else { reel.strip(cards) }
   io.save_or_print(options.out?.path(), add => add(svg)) catch e { fail Failure.not_written("{e}") }
   if not stage.is_to_scale(parent.millimeters, child.millimeters) {

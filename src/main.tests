@@ -300,3 +300,44 @@ test "a preview shows each card open, with no lines to cut" with scenarios {
     expect svg.count("class='daughter'") == 6 and not svg.contains("class=\"cut\"")
   })
 }
+
+test "the card gives her age under the diagram's other lines" with scenarios {
+  set_time_limit(120s)
+  (typed, caption) = each(
+    ("180 105 --age 5", "Age 5"),
+    ("180 50 --age 0", "Age 0"),
+    ("180 105 --age 5 --earlier 4:98 --earlier 2:84", "Age 5 · 7 cm taller than at 4"),
+    ("180 3ft5 --age 99 --earlier '4:3 ft 4.5 in'", "Age 99 · 1 in taller than at 4"),
+    ("5ft11 5ft4 --age 17 --earlier 16:5ft4 --earlier 15:162", "Age 17 · as tall as at 16"),
+  )
+  with_tool(() => {
+    one = reader.read_card(run_command("{typed} --card 6").stdout)
+    expect diagram_of(one).last() == caption
+    lines = one.page.labels.filter(label => label.anchor.x == one.frame.left + 44.0)
+    expect lines.size == 5
+    for i in 1..lines.size {
+      expect lines[i].anchor.y - lines[i - 1].anchor.y >= lines[i].size
+    }
+  })
+}
+
+test "birthdays that can't be right are refused by name, and nothing is saved" with scenarios {
+  (typed, why) = each(
+    ("--earlier 4:98", "needs --age"),
+    ("--age 100", "--age"),
+    ("--age -1", "--age"),
+    ("--age 5.5", "--age"),
+    ("--age 5 --earlier 98", "but is \"98\""),
+    ("--age 5 --earlier 4:0.98", "but is \"4:0.98\""),
+    ("--age 5 --earlier 4:98 --earlier 4:99", "age 4 is given twice"),
+    ("--age 5 --earlier 5:105", "below --age"),
+    ("--age 5 --earlier 6:98", "below today's --age, but 6 isn't"),
+    ("--age 5 --earlier 4:98 --earlier 3:3ft3", "taller at 3 than at 4"),
+    ("--age 5 --earlier 4:106", "taller at 4 than at 5"),
+    ("--age 19 {List.filled_by(19, age => "--earlier {age}:98").join(" ")}", "at most 18"),
+  )
+  with_tool(() => {
+    expect is_refusal(run_command("180 105 {typed} -o cards.svg"), why)
+    expect read_file("cards.svg") is none
+  })
+}
