@@ -2,6 +2,7 @@
 import cli
 import io
 import system
+import ./arguments
 import ./birthdays { Age, Birthday }
 import ./card
 import ./height { Couple, Height }
@@ -52,8 +53,8 @@ fn read_height(whose: Str, typed: Str) -> Height {
 }
 
 // The arguments arrive with any bytes that aren't UTF-8 escaped, so this goes back to the bytes.
-fn read_words(arguments: [Text]) -> Text {
-  system.raw_name_bytes(arguments.join(" ")).into_text()
+fn read_words(words: [Text]) -> Text {
+  system.raw_name_bytes(words.join(" ")).into_text()
     else fail Failure.bad_request("the words aren't in UTF-8, so they'd be printed as rubbish")
 }
 
@@ -76,14 +77,29 @@ fn read_birthdays(options: Options, child: Height) -> List<Birthday> {
   }
 }
 
-fn run(options: Options) {
-  parent = read_height("parent", options.parent)
-  if options.words.first() is some(word) and height.is_in_halves(options.child, word) {
+fn refuse_halves(first: Str, second: Str) {
+  if height.is_in_halves(first, second) {
     fail Failure.bad_request(
-      "\"{options.child}\" and \"{word}\" could be one height, so put quotes round the whole height or the whole title"
+      "\"{first}\" and \"{second}\" could be one height, so put quotes round the whole height or the whole title"
     )
   }
+}
 
+fn check_birthday_arguments(typed: [Text]) {
+  if arguments.uses_of("--age", typed).size > 1 { fail Failure.bad_request("--age is given twice") }
+  for earlier in arguments.uses_of("--earlier", typed) {
+    if earlier.value.cut(':').1 is some(tall) and earlier.next is some(next) {
+      refuse_halves(tall, next)
+    }
+  }
+}
+
+fn run(options: Options) {
+  // This comes first, since the other half of an earlier height may have been taken for his or
+  // hers.
+  check_birthday_arguments(Env.args().map(argument => "{argument}"))
+  parent = read_height("parent", options.parent)
+  if options.words.first() is some(word) { refuse_halves(options.child, word) }
   child = read_height("child", options.child)
   history = read_birthdays(options, child)
   words = read_words(options.words)

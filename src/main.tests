@@ -327,6 +327,7 @@ test "birthdays that can't be right are refused by name, and nothing is saved" w
     ("--age 100", "--age"),
     ("--age -1", "--age"),
     ("--age 5.5", "--age"),
+    ("--age 5 --age=6", "--age is given twice"),
     ("--age 5 --earlier 98", "but is \"98\""),
     ("--age 5 --earlier 4:0.98", "but is \"4:0.98\""),
     ("--age 5 --earlier 4:98 --earlier 4:99", "age 4 is given twice"),
@@ -339,5 +340,35 @@ test "birthdays that can't be right are refused by name, and nothing is saved" w
   with_tool(() => {
     expect is_refusal(run_command("180 105 {typed} -o cards.svg"), why)
     expect read_file("cards.svg") is none
+  })
+}
+
+test "an earlier height that the very next argument would complete is refused" with scenarios {
+  typed = each(
+    "6ft 3ft5 Happy birthday --age 5 --earlier 4:3ft 2in",
+    "6ft 3ft5 --age 5 --earlier=4:3ft 2 Happy birthday",
+    "6ft 3ft5 --age 5 --earlier 3:3 ft --earlier 4:98",
+    "6ft 3ft5 --age 5 --earlier 3:90 --earlier 4:38 in",
+    "--age 5 --earlier 4:98 cm 180 105",
+    "180 --earlier 4:0.98 m 105 --age 5",
+  )
+  with_tool(() => {
+    expect is_refusal(run_command("{typed} -o cards.svg"), "quotes")
+    expect read_file("cards.svg") is none
+  })
+}
+
+test "any other argument after an earlier height is left alone" with scenarios {
+  set_time_limit(120s)
+  (typed, title) = each(
+    ("6ft 3ft5 --age 5 --earlier 4:3ft '5 years old today'", "today"),
+    ("6ft 3ft5 --earlier 4:3ft --age 5 2in", "2in"),
+    ("6ft 3ft5 --age 5 --earlier '4:3ft 2in' 5", "5"),
+    ("6ft 3ft5 --age 5 --earlier 4:3ft ''", "six…"),
+    ("--age 5 --earlier 4:3ft 6ft 3ft5", "six…"),
+    ("6ft 3ft5 -- --earlier 4:3ft 2in", "2in"),
+  )
+  with_tool(() => {
+    expect title_of(reader.read_card(run_command("--card 6 {typed}").stdout)) == [title]
   })
 }
