@@ -12,6 +12,7 @@ import ./ink { Picture }
 import ./inspection { Flaw }
 import ./lines
 import ./pattern { Pattern }
+import ./pencil
 import ./pose { Pose }
 import ./shapes
 import ./sheet
@@ -58,9 +59,12 @@ fn reject(beat: Beat, flaw: Flaw) -> never {
 
 // All that's printed in gray.
 pub fn Card.artwork(self) -> Html {
-  scene = ink.draw(film.stock() + ballroom.picture(@beat, @pose.swing) + @dancers())
+  room = ballroom.picture(@beat, @pose.swing, has_door: not @history.is_empty())
+  scene = ink.draw(film.stock() + room + @dancers())
+  sizes = Sizes(@couple.parent.millimeters, @couple.child.millimeters)
+  heights = pencil.draw(sizes.daughter, @history)
   measures = diagram.draw(@couple, @beat, birthdays.caption(@history))
-  "{scene}{@title.draw()}{measures}{lines.key(shapes.at(116.0, -94.0))}"
+  "{scene}{heights}{@title.draw()}{measures}{lines.key(shapes.at(116.0, -94.0))}"
 }
 
 // The dancers, on white. The hat strap isn't covered, so it blends in with the wall behind it.

@@ -24,7 +24,7 @@ data Options {
   parent: Text,         // the parent's height, such as 180, 1.8m or 5ft11
   child: Text,          // the child's height
   words: List<Text>,    // for the title cards; a / by itself starts a new card
-  age: Age?,            // her age now
+  age: Age?,            // her age now, for a door frame with her height on it
   earlier: List<Text>,  // an earlier birthday, such as 4:98, up to 18 times
   card: CardNumber?,    // draw just this card, which fits on A4 or Letter
   preview: Bool,        // show the cards standing open, instead of flat for cutting

@@ -3,6 +3,7 @@ import codec
 import shlex
 import server/scenarios { CommandResult, read_file, run_command }
 import ./xml_rules { is_well_formed }
+import ../test/door_reader
 import ../test/maker
 import ../test/printer { Bounds }
 import ../test/reader
@@ -370,5 +371,46 @@ test "any other argument after an earlier height is left alone" with scenarios {
   )
   with_tool(() => {
     expect title_of(reader.read_card(run_command("--card 6 {typed}").stdout)) == [title]
+  })
+}
+
+fn door_of(one: reader.Card) -> List<(Text, F64)> {
+  door_reader.read(one).map(reading => (reading.words, reading.height))
+}
+
+test "the door frame has a mark for each birthday, in proportion to her heights" with scenarios {
+  set_time_limit(120s)
+  with_tool(() => {
+    typed = "180 105 'Happy birthday, Ada' --age 5 --earlier 4:98 --earlier 2:84 --card 6"
+    one = reader.read_card(print_and_save(typed, "five.svg"))
+    expect door_of(one) == [("2 · 84 cm", 45.0), ("4 · 98 cm", 52.0), ("5 · 105 cm", 55.5)]
+    expect diagram_of(one).has("Age 5 · 7 cm taller than at 4") and title_of(one) == ["Ada"]
+    expect maker.make(one).check_scale(180, 105) succeeds
+  })
+}
+
+test "marks that crowd or coincide have clear labels, each in its own units" with scenarios {
+  set_time_limit(120s)
+  with_tool(() => {
+    typed = "5ft11 5ft4 --age 17 --earlier 16:5ft4 --earlier 15:162 --earlier 14:1.61m --card 1"
+    one = reader.read_card(print_and_save(typed, "tall.svg"))
+    expect door_of(one) == [
+      ("14 · 161 cm", 83.22),
+      ("15 · 162 cm", 83.72),
+      ("16 · 5 ft 4 in", 84.0),
+      ("17 · 5 ft 4 in", 84.0),
+    ]
+    expect diagram_of(one).has("Age 17 · as tall as at 16")
+  })
+}
+
+test "the preview shows the door frame and her age, and a plain card has neither" with scenarios {
+  with_tool(() => {
+    svg = run_command("180 105 --age 5 --earlier 4:98 --preview").stdout
+    expect is_well_formed(svg)
+    expect svg.count(">4 · 98 cm<") == 6 and svg.count(">Age 5 · 7 cm taller than at 4<") == 6
+
+    plain = reader.read_card(run_command("180 105 --card 1").stdout)
+    expect door_of(plain).is_empty() and not diagram_of(plain).any(line => line.contains("Age"))
   })
 }

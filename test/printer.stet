@@ -52,7 +52,14 @@ pub data Mark { points: List<Point>, paint: Text, pen: Pen?, bounds: Bounds }
 
 // `anchor` is on the baseline. The direction decides which end a line's last mark goes at, and the
 // order of words in different scripts.
-pub data Label { words: Text, anchor: Point, size: F64, paint: Text, direction: Text = "ltr" }
+pub data Label {
+  words: Text,
+  anchor: Point,
+  size: F64,
+  paint: Text,
+  direction: Text = "ltr",
+  alignment: Text = "start",
+}
 
 // Later marks cover earlier ones. Letters have no shapes here, so a label is left out if its anchor
 // has been painted over, or is on its own color.
@@ -165,6 +172,7 @@ pub fn print(svg: Str) -> Page {
             size: style.number("font-size"),
             paint: style.text("fill", black),
             direction: style.text("direction", "ltr"),
+            alignment: style.text("text-anchor", "start"),
           },
           page.marks.size,
         )
