@@ -1,11 +1,14 @@
-// Prints every card that there is, and has the maker cut and fold it. It takes a few minutes.
-// Run it with `stet run slow/every_card.stet` after changing how anything is posed, drawn or cut.
+// Prints every card that there is, and has the maker cut and fold it, and then reads it again with
+// a door frame. It takes a few minutes. Run it with `stet run slow/every_card.stet` after changing
+// how anything is posed, drawn or cut.
 import cores
+import ../src/birthdays { Birthday }
 import ../src/card
 import ../src/height { Couple, Height }
 import ../src/reel
 import ../src/titles
 import ../src/waltz { Beat }
+import ../test/door_reader
 import ../test/maker
 import ../test/reader
 
@@ -18,8 +21,23 @@ fn find_fault(parent: Centimeters, child: Centimeters, beat: Beat) -> Text? {
     child: Height { millimeters: 10 * child, units: :metric },
   }
 
-  svg = reel.strip([card.new(couple, beat, titles.Title { lines: ["Waltz"], size: 15.0 })])
-  maker.make(reader.read_card(svg)).check_scale(parent, child) catch fault {
+  // Nineteen long labels, all down the door.
+  history = List.filled_by(19, i => Birthday {
+    age: 81 + i,
+    height: Height { millimeters: 300 + (10 * child - 300) * i / 18, units: :imperial },
+  })
+
+  title = titles.Title { lines: ["Waltz"], size: 15.0 }
+  {
+    plain = reader.read_card(reel.strip([card.new(couple, beat, title)]))
+    maker.make(plain).check_scale(parent, child)
+    marked = reader.read_card(reel.strip([card.new(couple, beat, title, history)]))
+    reader.check(door_reader.read(marked).size == 19, "a label is missing")
+    reader.check(
+      marked.cuts == plain.cuts and marked.creases == plain.creases,
+      "birthdays change a cut or a fold",
+    )
+  } catch fault {
     return "{parent} {child} --card {beat.number()}: {fault.what}"
   }
 

@@ -1,8 +1,10 @@
 // The rules in NOTES.md, tried on the finished SVG.
+import ./birthdays { Birthday }
 import ./height { Couple, Height, Millimeters }
 import ./stage
 import ./titles
 import ./waltz { Beat }
+import ../test/door_reader
 import ../test/maker
 import ../test/printer { Bounds }
 import ../test/reader { Fault }
@@ -178,4 +180,88 @@ test "black is for cuts and folds alone, and everything else is a gray that's we
       expect is_line or (digits[0] >= '6' and digits == digits[..digits.size / 3].repeat(3))
     }
   }
+}
+
+// The ages end at 99, and the heights are in feet and inches, which makes the longest labels.
+fn birthday_card(parent: Millimeters, heights: [Millimeters], beat: Beat) -> Card {
+  history = List.filled_by(heights.size, i => Birthday {
+    age: 100 - heights.size + i,
+    height: Height { millimeters: heights[i], units: :imperial },
+  })
+
+  couple = Couple {
+    parent: Height { millimeters: parent, units: :metric },
+    child: history[history.size - 1].height,
+  }
+
+  card.new(couple, beat, titles.compose("")[Int(beat)], history)
+}
+
+// Holds a card to the rules for birthdays. The heights are in order, ending with today's.
+fn check_birthdays(parent: Millimeters, heights: [Millimeters], beat: Beat) {
+  today = heights[heights.size - 1]
+  one = reader.read_card(strip([birthday_card(parent, heights, beat)]))
+  stature = max((180.0 * F64(today) / F64(max(parent, today))).round() / 2.0, 30.0)
+  readings = door_reader.read(one)
+  expect readings.size == heights.size
+  for i, reading in readings {
+    inches = (10 * heights[i] + 127) / 254
+    expect reading.words
+      == "{100 - heights.size + i} · {inches / 12} ft {inches % 12} in".replace(" 0 ft", "")
+    expect reading.height.is_near(3.0 + stature * F64(heights[i]) / F64(today), 0.011)
+  }
+
+  plain = reader.read_card(printed(parent, today, beat))
+  expect one.cuts == plain.cuts and one.creases == plain.creases and one.crosses == plain.crosses
+}
+
+test "nineteen marks are true and can be read, however they crowd, and change no cut or fold" {
+  set_time_limit(120s)
+
+  // The first is the card whose ponytail comes nearest to the door.
+  (parent, youngest, step, today) = each(
+    (2718, 2718, 0, 2718),
+    (3000, 300, 0, 300),
+    (300, 300, 0, 3000),
+    (300, 300, 150, 3000),
+    (2000, 300, 10, 500),
+    (1800, 1040, 1, 1060),
+    (1650, 500, 70, 1700),
+  )
+  heights = List.filled_by(19, i => Millimeters(if i < 18 { youngest + step * i } else { today }))
+  check_birthdays(parent, heights, :two)
+}
+
+type Earlier = List<Millimeters> where it.size <= 18
+
+test "so it is for any heights" (
+  parent: Millimeters,
+  first: Millimeters,
+  more: Earlier,
+  beat: Beat,
+) {
+  set_time_limit(120s)
+  check_birthdays(parent, (more + [first]).sorted(), beat)
+}
+
+test "a door frame that would mislead a person would be noticed" {
+  (good, bad, what) = each(
+    ("font-size=\"2.6\"", "font-size=\"2.4\"", "a label is too small"),
+    ("y=\"-54.65\"", "y=\"-52.65\"", "two labels overlap"),
+    ("x=\"135.5\"", "x=\"125.5\"", "a label isn't on blank paper"),
+    ("x=\"135.5\"", "x=\"134.5\"", "a label hasn't one line to its mark"),
+    ("M141.3,-52 145.1,-52", "M141.3,-53 145.1,-53", "a label's line leads to no mark"),
+    ("stroke-width='0.28'", "stroke-width='0.4'", "a line isn't in plain pencil"),
+    ("y=\"-51.15\"", "y=\"51.15\"", "a mark has no label"),
+  )
+  svg = strip([birthday_card(1800, [980, 1050], :one)])
+  expect door_reader.read(reader.read_card(svg.replace(good, bad))) fails Fault { what }
+}
+
+test "so would a cut beside a label" {
+  var spoiled = reader.read_card(strip([birthday_card(1800, [980, 1050], :one)]))
+  spoiled.page.marks += printer.print(
+    `<path d="M126,70 126,90" fill="none" stroke="#000" stroke-width=".4"/>`
+  ).marks
+  expect door_reader.read(spoiled) fails Fault { what: "a cut or a fold is near a label" }
 }
