@@ -1,5 +1,6 @@
 // Her birthdays, and how tall she was at each.
 import ./height { Height }
+import ./waltz { Beat }
 
 pub type Age = Int where 0 <= it <= 99
 pub data Birthday { age: Age, height: Height }
@@ -57,6 +58,21 @@ pub fn in_order(earlier: [Birthday], today: Birthday) -> List<Birthday> {
 
 spec fn can_follow(before: Birthday, after: Birthday) -> Bool {
   before.age < after.age and before.height.nanometers() <= after.height.nanometers()
+}
+
+// When she grows from card to card, which of `count` birthdays a beat shows. The youngest is 0.
+pub fn shown_on(beat: Beat, count: Size) -> Int {
+  require count > 0
+
+  // Card k shows the nearest to (k - 1)(count - 1) / 5, which is never a tie.
+  claim (5 * result - (beat.number() - 1) * (count - 1)).abs() <= 2
+
+  // The waltz starts with her youngest and ends with today's.
+  claim 0 <= result < count
+  claim if beat == :one { result == 0 }
+  claim if beat == :six { result == count - 1 }
+
+  (Int(beat) * (count - 1) + 2) / 5
 }
 
 // Her age at the last of these birthdays, and how she has grown since the one before.

@@ -73,3 +73,13 @@ test "the caption compares today with the latest earlier birthday" {
 }
 
 expect caption([]) is none
+
+test "the birthdays are spread evenly over the six cards" {
+  (count, shown) = each(
+    (2, [0, 0, 0, 1, 1, 1]),
+    (4, [0, 1, 1, 2, 2, 3]),
+    (6, [0, 1, 2, 3, 4, 5]),
+    (19, [0, 4, 7, 11, 14, 18]),
+  )
+  expect Beat.all.map(beat => shown_on(beat, count)) == shown
+}

@@ -26,6 +26,7 @@ data Options {
   words: List<Text>,    // for the title cards; a / by itself starts a new card
   age: Age?,            // her age now, for a door frame with her height on it
   earlier: List<Text>,  // an earlier birthday, such as 4:98, up to 18 times
+  growing: Bool,        // show her growing from card to card, through those birthdays
   card: CardNumber?,    // draw just this card, which fits on A4 or Letter
   preview: Bool,        // show the cards standing open, instead of flat for cutting
   out: cli.File?,       // save to this file instead of printing
@@ -66,6 +67,10 @@ fn read_birthday(typed: Str) -> Birthday {
 
 // Youngest first, ending with today's. Without --age there are none.
 fn read_birthdays(options: Options, child: Height) -> List<Birthday> {
+  if options.growing and options.earlier.is_empty() {
+    fail Failure.bad_request("--growing needs --earlier, for a birthday to grow from")
+  }
+
   age = options.age else {
     if options.earlier.is_empty() { return [] }
     fail Failure.bad_request("--earlier needs --age, for how old she is now")
@@ -106,10 +111,20 @@ fn run(options: Options) {
   captions = titles.compose(words) catch problem { fail Failure.bad_request(problem.message) }
 
   beats = Beat.all.filter(beat => options.card is none or options.card == beat.number())
-  cards = beats.map(beat => card.new(Couple { parent, child }, beat, captions[Int(beat)], history))
+  cards = beats.map(beat => {
+    so_far = if options.growing {
+      history[..birthdays.shown_on(beat, history.size) + 1]
+    } else {
+      history[..]
+    }
+
+    couple = Couple { parent, child: so_far.last()?.height else child }
+    card.new(couple, beat, captions[Int(beat)], so_far)
+  })
+
   svg = if options.preview { preview.gallery(cards) } else { reel.strip(cards) }
   io.save_or_print(options.out?.path(), add => add(svg)) catch e { fail Failure.not_written("{e}") }
-  if not stage.is_to_scale(parent.millimeters, child.millimeters) {
+  if not cards.all(one => stage.is_to_scale(parent.millimeters, one.couple.child.millimeters)) {
     io.print_error(
       "papas-shoes: to be big enough to cut, the shorter dancer is drawn at a third of the taller"
     )

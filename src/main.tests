@@ -325,6 +325,9 @@ test "the card gives her age under the diagram's other lines" with scenarios {
 test "birthdays that can't be right are refused by name, and nothing is saved" with scenarios {
   (typed, why) = each(
     ("--earlier 4:98", "needs --age"),
+    ("--age 5 --growing", "needs --earlier"),
+    ("--growing", "needs --earlier"),
+    ("--growing --earlier 4:98", "needs --age"),
     ("--age 100", "--age"),
     ("--age -1", "--age"),
     ("--age 5.5", "--age"),
@@ -412,5 +415,63 @@ test "the preview shows the door frame and her age, and a plain card has neither
 
     plain = reader.read_card(run_command("180 105 --card 1").stdout)
     expect door_of(plain).is_empty() and not diagram_of(plain).any(line => line.contains("Age"))
+  })
+}
+
+const growing = "180 112 --age 6 --earlier 2:84 --earlier 0:50 --earlier 4:98 --growing"
+
+const scale_note =
+  "papas-shoes: to be big enough to cut, the shorter dancer is drawn at a third of the taller\n"
+
+test "she grows from card to card, with no marks from later birthdays" with scenarios {
+  set_time_limit(120s)
+  with_tool(() => {
+    printed = run_command(growing).stdout
+    expect run_command("{growing} -o film.svg") == CommandResult { stderr: scale_note }
+    expect read_file("film.svg") == printed
+
+    cards = reader.read_cards(printed)
+    expect cards.map(one => diagram_of(one).last_items(1).join("")) == [
+      "Age 0",
+      "Age 2 · 34 cm taller than at 0",
+      "Age 2 · 34 cm taller than at 0",
+      "Age 4 · 14 cm taller than at 2",
+      "Age 4 · 14 cm taller than at 2",
+      "Age 6 · 14 cm taller than at 4",
+    ]
+    expect cards.map(one => door_of(one).size) == [1, 2, 2, 3, 3, 4]
+    expect door_of(cards[0]) == [("0 · 50 cm", 33.0)]
+    expect door_of(cards[1]) == [("0 · 50 cm", 28.0), ("2 · 84 cm", 45.0)]
+  })
+}
+
+test "a growing card is just what its birthday would get, flat or open" with scenarios {
+  set_time_limit(120s)
+  (number, alone) = each(
+    (1, "50 --age 0"),
+    (3, "2ft9 --age 2 --earlier 0:50"),
+    (4, "98 --age 4 --earlier 0:50 --earlier 2:2ft9"),
+    (6, "190 --age 20 --earlier 0:50 --earlier 2:2ft9 --earlier 4:98"),
+  )
+  rest = "a b c d e f --card {number} {each("", "--preview")}"
+  with_tool(() => {
+    grown = run_command(
+      "180 190 --age 20 --earlier 4:98 --earlier 2:2ft9 --earlier 0:50 --growing {rest}"
+    )
+    expect grown.exit_code == 0 and grown == run_command("180 {alone} {rest}")
+  })
+}
+
+test "the note about scale comes once, and only for a card that's written" with scenarios {
+  set_time_limit(120s)
+  (typed, stderr) = each(
+    ("180 55 --age 1 --earlier 0:50 --growing", scale_note),
+    ("60 200 --age 20 --earlier 5:105 --growing", scale_note),
+    ("{growing} --card 1", scale_note),
+    ("{growing} --card 2", ""),
+    ("180 112 --age 6 --earlier 0:50 --card 1", ""),
+  )
+  with_tool(() => {
+    expect run_command("{typed} -o cards.svg") == CommandResult { stderr }
   })
 }
