@@ -11,6 +11,7 @@ of silent film, with your words as its titles and a diagram of how far she's bee
     tmp/main 180 105 "Hold on tight, Papa's got you" -o waltz.svg
     tmp/main 5ft11 3ft5 "May I? / You may / Round / and round / Again! / Happy birthday" --card 3 -o third.svg
     tmp/main 180 105 "Happy birthday, Ada" --preview -o opened.svg
+    tmp/main 180 112 --age 6 --earlier 4:98 --earlier 2:84 --earlier 0:50 --growing -o film.svg
 
 - A height is in centimeters, or has its unit, as in `1.8m`, `71in` or `5ft11`. Put quotes around
   one with spaces, as in `"3 ft 5 in"`.
@@ -25,6 +26,20 @@ of silent film, with your words as its titles and a diagram of how far she's bee
 - The whole strip is 91 by 27 cm. `--card N` draws one card, which fits on A4 or Letter. Use that
   for a home printer, since a browser shrinks and crops the strip.
 - `--preview` shows the cards standing open. Without `-o`, the SVG goes to standard output.
+
+## From birthday to birthday
+- `--age 5` gives her age now, from 0 to 99. The ballroom gets a door frame with her height penciled
+  on it, and her age goes beside the diagram.
+- `--earlier 4:98` adds an earlier age and her height then, up to 18 times and in any order. Each gets
+  a mark and a label, and the card says how she has grown since the latest, as in "Age 5 · 7 cm taller
+  than at 4". Labels move apart where they'd crowd, and a fine line joins each to its mark.
+- Today's mark is her stature on paper above the top of his shoes. The others are in proportion to her
+  true heights, even when she's drawn larger than life.
+- `--growing` spreads the birthdays evenly over the six cards, from her youngest to today's. Each card
+  is the one that its birthday would get, with no later marks.
+- These are refused: `--earlier` without `--age`, `--growing` without `--earlier`, an age that's given
+  twice, an earlier age that isn't below today's, and a height that's taller than a later one. So is
+  an earlier height that the very next argument would complete. Write `--earlier "4:3ft 2in"`.
 
 ## How near to scale
 The taller dancer has a stature of 90 mm, and the other's is in proportion, but at least 30 mm. They
@@ -57,6 +72,14 @@ bend, bow and reach, so the figures differ from those statures:
   only tested.
 - Sharing words among the cards, evenly or at slashes, loses, repeats and reorders none. More than
   five slashes are refused. Finding the words, breaking lines and fitting them in are only tested.
+- Birthdays that are accepted are all kept, at most 19 of them, in order of age and with today's last,
+  and she's never shorter than at the one before. Reading them, accepting every good list and saying
+  how much she has grown are only tested.
+- Given her stature and two heights, a mark's level is in proportion to within 0.01 mm. Wherever the
+  marks are, the labels' levels stay in order, at least 3 mm apart and from 12 to 94 mm up the wall.
+  Giving each card the right stature and heights, and drawing at those levels, are only tested.
+- For `--growing`, the birthday that's picked for card k of n birthdays is the nearest to
+  (k − 1)(n − 1)/5, counting from 0. That the card then shows it is only tested.
 
 **Checked on every run,** on a 0.2 mm grid, before anything is written: the card is one piece, every
 face has all its hinges, both her feet are hinged to the step that his shoes make, nothing pokes out
@@ -66,7 +89,7 @@ every cell of one that passes is inside the covers, at their sides too. The othe
 tested, by spoiling good cards. Then the lines themselves are checked: no fold has a cut less than 1 mm
 straight above or below it for more than 3 mm at a stretch. That check is only tested too, and none
 looks at the sprocket holes. There are only 241 pairs of sizes on paper, and test/every_size.sh shows
-that all six cards pass for each.
+that all six cards pass for each, and that no dancer is cut out near the door frame's labels.
 
 **Only tested:** everything about the SVG. The models in test/ share no code with the program. They
 print a card, read its lines by their ink and its key, and then cut, fold and measure it:
@@ -76,6 +99,9 @@ print a card, read its lines by their ink and its key, and then cut, fold and me
 - It fits on one sheet of A4 or Letter, inside a browser's margins.
 - Only he holds her up, and each slipper is printed on its own shoe's toe.
 - His hat and her highest point are as near to scale as is said above.
+- Each label on the door is on blank paper, clear of the others and of every cut and fold, and its line
+  leads to a mark at her true height.
+- Birthdays change no cut or fold.
 
 `stet test` does that for a sample of cards, and `stet run slow/every_card.stet` for all 1,446, in a few
 minutes. The top of her head is measured in her drawing, at every size. For a few requests, the tests
