@@ -1,10 +1,14 @@
 # Notes
 
 ## Open questions
-- **Is 162.6 cm "taller" than 5ft4?** That's 162.56 cm, and we compare her true heights as typed, so
-  162.6 at one birthday and 5ft4 at the next is refused. We could let a millimeter pass as equal.
+- **Should a card be redrawn for an envelope that plain scaling can't suit?** Rules 5, 8 and 9 are in
+  real millimeters, so we refuse an envelope, even one from 80 to 400, if a card would break one of
+  them at its percentage. That includes C6 with birthdays, and C5 for a few pairs of heights.
+  README.md has the sizes. Larger labels or a trimmed hem would mend some, but change the proportions.
 
 ## Rules that must always hold
+Their millimeters are those of the printed card, whatever its percentage.
+
 1. Every card stays in one piece, apart from its scraps: the sprocket holes, and the gaps that the
    dancers enclose. Each scrap is marked with a cross.
 2. Every card closes flat, with nothing poking out, and opens square, and paper never passes
@@ -23,8 +27,11 @@
    be mistaken for one.
 10. Birthdays never change a cut or a fold. Each card has exactly those of the plain card for its
     beat and heights.
+11. A card that's made for my envelope goes into it when shut, with at least 3 mm to spare each way.
 
 ## Other rules
+Lengths on a card are given at 100%.
+
 - A height outside 30 cm to 3 m is refused, as it must have the wrong unit. So is one with a space
   inside a number, such as "3 5".
 - Nobody is drawn under a third of the other's height. When that makes a dancer larger than life,
@@ -44,7 +51,11 @@
   centimeters, or feet and inches. So `1.61m` is "161 cm", and `41in` is "3 ft 5 in".
 - How much she has grown comes from the heights as they were typed, and a half rounds up. So it can
   differ by one from the difference between two labels.
+- Her heights are compared exactly as typed. So 162.6 at one birthday and 5ft4, which is 162.56 cm, at
+  the next is refused.
 - `--age` itself is refused if it's given twice.
+- An envelope is just digits and a small `x`, with no spaces or units. If it's given twice, the last
+  one counts.
 - A no-break space at either end of a word is dropped.
 - Text with no spaces is one word, so unspaced Chinese or Japanese all goes on the last card.
 - With fewer than six words or groups, they go on the last cards. A card with none shows its count,
