@@ -87,8 +87,9 @@ pub fn write(words: Str, baseline: Point, lettering: Lettering) -> Html {
 }
 
 // A whole file that prints at its true size. Its top left corner is (0, 0) in the body. It sets its
-// own page margin, since a browser's would leave too little of a Letter sheet for a card.
-pub fn document(title: Str, width: F64, height: F64, body: Html) -> Text {
+// own page margin, since a browser's would leave too little of a Letter sheet for a card. The
+// width, the height and the body are all in units of `scale` millimeters.
+pub fn document(title: Str, width: F64, height: F64, body: Html, scale: F64 = 1.0) -> Text {
   (across, down) = (number(width), number(height))
   contents: Html = """
     <title>{title}</title>
@@ -99,7 +100,7 @@ pub fn document(title: Str, width: F64, height: F64, body: Html) -> Text {
 
   // Html can't have a style inside an svg, so this is plain text. Any words belong in `contents`.
   """
-    <svg xmlns="http://www.w3.org/2000/svg" width="{across}mm" height="{down}mm" viewBox="0 0 {across} {down}" font-family="'Liberation Serif', 'Times New Roman', Times, serif" stroke-linejoin="round" stroke-linecap="round">
+    <svg xmlns="http://www.w3.org/2000/svg" width="{number(width * scale)}mm" height="{number(height * scale)}mm" viewBox="0 0 {across} {down}" font-family="'Liberation Serif', 'Times New Roman', Times, serif" stroke-linejoin="round" stroke-linecap="round">
     <style>@page\{margin:4mm}</style>
     {contents.xml()}</svg>
 

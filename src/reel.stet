@@ -9,7 +9,7 @@ const title = "Standing on Papa's Shoes"
 // With this margin, one card fits on A4 or US Letter.
 const margin = 5.0
 
-pub fn strip(cards: [Card]) -> Text {
+pub fn strip(cards: [Card], scale: F64 = 1.0) -> Text {
   var frames = List<Html>()
   for i, one in cards {
     frames.push("""
@@ -20,5 +20,5 @@ pub fn strip(cards: [Card]) -> Text {
   }
 
   width = F64(cards.size) * film.width + 2.0 * margin
-  ink.document(title, width, 2.0 * (film.half_height + margin), Html.join(frames))
+  ink.document(title, width, 2.0 * (film.half_height + margin), Html.join(frames), scale)
 }

@@ -6,7 +6,7 @@ import ./titles
 import ./waltz { Beat }
 import ../test/door_reader
 import ../test/maker
-import ../test/printer { Bounds }
+import ../test/printer { Bounds, Point }
 import ../test/reader { Fault }
 import ../test/workbench
 
@@ -264,4 +264,31 @@ test "so would a cut beside a label" {
     `<path d="M126,70 126,90" fill="none" stroke="#000" stroke-width=".4"/>`
   ).marks
   expect door_reader.read(spoiled) fails Fault { what: "a cut or a fold is near a label" }
+}
+
+test "all the ink scales with the sheet, and reads as it did" {
+  set_time_limit(120s)
+  scale = each(0.97, 1.22, 2.64)
+  cards = [birthday_card(1800, [980, 1050], :six)]
+  (usual, scaled) = (reader.read_card(strip(cards)), reader.read_card(strip(cards, scale)))
+  expect is_scaled([scaled.page.size], [usual.page.size], scale)
+
+  expect scaled.page.marks.size == usual.page.marks.size
+  for i, mark in scaled.page.marks {
+    expect is_scaled(mark.points, usual.page.marks[i].points, scale)
+  }
+
+  expect scaled.page.labels.map(label => (label.words, (label.size / scale).round_to(2)))
+    == usual.page.labels.map(label => (label.words, label.size))
+  expect scaled.creases.map(fold => fold.is_valley) == usual.creases.map(fold => fold.is_valley)
+  expect scaled.cuts.size == usual.cuts.size and is_scaled(scaled.crosses, usual.crosses, scale)
+  expect door_reader.read(scaled).map(reading => (reading.height / scale).round_to(1))
+    == [52.0, 55.5]
+}
+
+fn is_scaled(points: [Point], usual: [Point], scale: F64) -> Bool {
+  points.size == usual.size
+    and List
+      .filled_by(usual.size, i => points[i] - usual[i] * scale)
+      .all(off => off.length() < 1e-6)
 }

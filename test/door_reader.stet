@@ -9,6 +9,7 @@ pub data Reading { words: Text, height: F64 }
 // From the lowest label up. Any words on the wall are taken for a label.
 pub fn read(card: Card) -> List<Reading> {
   gutter = (card.frame.top + card.frame.bottom) / 2.0
+  scale = reader.scale_of(card.frame)
   labels =
     card.page.labels.filter(label => label.anchor.y < gutter).sorted_by(label => -label.anchor.y)
   var readings = List<Reading>(), leaders = List<Mark>(), marks = List<Mark>()
@@ -19,12 +20,13 @@ pub fn read(card: Card) -> List<Reading> {
     check(is_blank(card.page, area), "a label isn't on blank paper")
     check(is_clear_of_black(card.page, area), "a cut or a fold is near a label")
 
-    [leader] = card.page.marks.filter(line => line.pen is not none and ends_beside(line, area))
-      else fail Fault { what: "a label hasn't one line to its mark" }
+    [leader] = card.page.marks.filter(
+      line => line.pen is not none and ends_beside(line, area, scale)
+    ) else fail Fault { what: "a label hasn't one line to its mark" }
     mark = card.page.marks.first_where(line => is_mark_at(line, leader))
       else fail Fault { what: "a label's line leads to no mark" }
     check(
-      is_pencil(card.page, leader) and is_pencil(card.page, mark),
+      is_pencil(card.page, leader, scale) and is_pencil(card.page, mark, scale),
       "a line isn't in plain pencil",
     )
     check(is_clear_of_black(card.page, mark.bounds), "a cut or a fold is near a mark")
@@ -105,10 +107,11 @@ fn enters(line: Mark, area: Bounds) -> Bool {
   })
 }
 
-// Whether a line stops within a millimeter of a label, level with the middle of its letters.
-fn ends_beside(line: Mark, area: Bounds) -> Bool {
+// Whether a line stops within a millimeter of a label, to scale, level with the middle of its
+// letters.
+fn ends_beside(line: Mark, area: Bounds, scale: F64) -> Bool {
   end = line.points[line.points.size - 1]
-  0.0 < end.x - area.right < 1.0 and (end.y - (area.top + area.bottom) / 2.0).abs() < 0.5
+  0.0 < end.x - area.right < scale and (end.y - (area.top + area.bottom) / 2.0).abs() < 0.5 * scale
 }
 
 // A mark is a level stroke, heavier than the line that leads to it.
@@ -118,11 +121,11 @@ fn is_mark_at(line: Mark, leader: Mark) -> Bool {
 }
 
 // Pencil is dark gray, unbroken and finer than any cut or fold, and none of it is painted over.
-fn is_pencil(page: Page, line: Mark) -> Bool {
+fn is_pencil(page: Page, line: Mark, scale: F64) -> Bool {
   pen = line.pen else return false
   near = page.around(line.bounds)
   line.paint == "#666"
-    and 0.1 <= pen.width < 0.3
+    and 0.1 <= pen.width < 0.3 * scale
     and not pen.is_dashed
     and pen.strokes.all(
       ((from, to)) => reader.along(from, to, 1.0).all(point => near.paint_at(point) == line.paint)

@@ -126,8 +126,9 @@ fn encloses(outline: [Point], point: Point) -> Bool {
   turns != 0
 }
 
-// An element's attributes, with those that it inherits, and how far it has been moved.
-data Style { values: Map<Text, Text>, origin: Point }
+// An element's attributes, with those that it inherits, and how far it has been moved. Its lengths
+// are in the drawing's unit, which is `unit` millimeters.
+data Style { values: Map<Text, Text>, origin: Point, unit: F64 = 1.0 }
 
 const known_attributes = """
   xmlns width height viewBox class transform d x y fill stroke stroke-width stroke-linejoin
@@ -150,9 +151,9 @@ pub fn print(svg: Str) -> Page {
     }
 
     (name, attributes) = tag.trim_suffix("/").cut(' ')
-    style = open[open.size - 1].inner(attributes else "")
+    var style = open[open.size - 1].inner(attributes else "")
     match name {
-      "svg" => page.size = style.paper_size()
+      "svg" => (page.size, style.unit) = (style.paper_size(), style.drawing_unit())
       "g" | "title" => {}
       "style" => page.margin = read_number(content.trim_prefix("@page\{margin:").trim_suffix("mm}"))
       "rect" => {
@@ -168,8 +169,8 @@ pub fn print(svg: Str) -> Page {
         (
           Label {
             words: unescape(content),
-            anchor: style.corner(),
-            size: style.number("font-size"),
+            anchor: style.corner() * style.unit,
+            size: style.number("font-size") * style.unit,
             paint: style.text("fill", black),
             direction: style.text("direction", "ltr"),
             alignment: style.text("text-anchor", "start"),
@@ -219,30 +220,33 @@ fn Style.number(self, name: Str, otherwise: Str = "0") -> F64 {
 fn Style.corner(self) -> Point { @origin + at(@number("x"), @number("y")) }
 
 fn Style.paper_size(self) -> Point {
-  size = @text("viewBox", "").trim_prefix("0 0 ")
-  if "{@text("width", "")} {@text("height", "")}" != size.replace(" ", "mm ") + "mm" {
-    panic("the drawing's unit isn't a millimeter")
-  }
-
-  read_point(size, ' ')
+  at(read_millimeters(@text("width", "")), read_millimeters(@text("height", "")))
 }
 
-fn Page.draw(edit self, points: [Point], style: Style) {
+fn Style.drawing_unit(self) -> F64 {
+  (paper, drawing) = (@paper_size(), read_point(@text("viewBox", "").trim_prefix("0 0 "), ' '))
+  unit = paper.x / drawing.x
+  if not paper.y.is_near(drawing.y * unit, 1e-9) { panic("the drawing isn't the paper's shape") }
+  unit
+}
+
+fn Page.draw(edit self, drawn: [Point], style: Style) {
+  points = drawn.map(point => point * style.unit)
   (fill, stroke) = (style.text("fill", black), style.text("stroke", "none"))
   if fill != "none" {
     @marks.push(Mark { points, paint: fill, pen: none, bounds: bounds(points) })
   }
 
   if stroke == "none" { return }
-  pattern = style.text("stroke-dasharray", "").words().map(read_number)
+  pattern = style.text("stroke-dasharray", "").words().map(word => read_number(word) * style.unit)
   pen = Pen {
-    width: style.number("stroke-width", "1"),
+    width: style.number("stroke-width", "1") * style.unit,
     has_round_ends: style.text("stroke-linecap", "butt") == "round",
     is_dashed: not pattern.is_empty(),
     strokes: if pattern.is_empty() {
       List.filled_by(points.size - 1, i => (points[i], points[i + 1]))
     } else {
-      dashes(points, pattern, style.number("stroke-dashoffset"))
+      dashes(points, pattern, style.number("stroke-dashoffset") * style.unit)
     },
   }
 
@@ -275,6 +279,10 @@ fn read_point(text: Str, separator: u8) -> Point {
 }
 
 fn read_number(text: Str) -> F64 { text.to_float() else panic("{text} isn't a number") }
+
+fn read_millimeters(text: Str) -> F64 {
+  read_number(text.strip_suffix("mm") else panic("{text} isn't in millimeters"))
+}
 
 fn unescape(text: Str) -> Text {
   text

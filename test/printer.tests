@@ -45,3 +45,13 @@ test "words can't be read under paint, or on their own color" {
   expect page(words + box).labels.is_empty()
   expect page(box.replace("#aaa", "#666") + words).labels.is_empty()
 }
+
+test "a drawing is stretched to fill its paper, with its pens, dashes and type" {
+  small = `<svg width="20mm" height="10mm" viewBox="0 0 10 5"><g transform="translate(1 0)">`
+    + `<path d="M0,2 8,2" stroke="#000" stroke-width=".1" stroke-dasharray="1 2" stroke-dashoffset="1"/>`
+    + `<text x="1" y="4" font-size="2">a</text></g></svg>`
+  expect print(small) == page(
+    `<path d="M2,4 18,4" stroke="#000" stroke-width=".2" stroke-dasharray="2 4" stroke-dashoffset="2"/>`
+      + `<text x="4" y="8" font-size="4">a</text>`
+  )
+}

@@ -19,19 +19,25 @@ pub data Card {
   crosses: List<Point>,
 }
 
+// How many times its usual size a card is.
+pub fn scale_of(frame: Bounds) -> F64 { (frame.right - frame.left) / 150.0 }
+
 // The cards on a page, from left to right.
 pub fn read_cards(svg: Str) -> List<Card> {
   page = printer.print(svg)
   paper = printer.bounds([at(0.0, 0.0), page.size])
   frames = page.marks.filter(is_edge).map(edge => printer.bounds(edge.points))
   for i, frame in frames {
-    check(paper.holds(frame.widened(4.0)), "a card is where a printer can't reach")
+    check(
+      paper.holds(frame.widened(4.0 * scale_of(frame))),
+      "a card is where a printer can't reach",
+    )
     check(not frames[..i].any(other => other.overlaps(frame)), "two cards overlap")
   }
 
   for mark in page.marks {
     check(
-      frames.any(frame => frame.widened(1.0).holds(mark.bounds)) or mark.paint == white,
+      frames.any(frame => frame.widened(scale_of(frame)).holds(mark.bounds)) or mark.paint == white,
       "there's ink that's on no one card",
     )
   }
@@ -41,21 +47,25 @@ pub fn read_cards(svg: Str) -> List<Card> {
 
 pub fn read_card(svg: Str) -> Card {
   [card] = read_cards(svg) else fail Fault { what: "there isn't just one card" }
-  check([printer.a4, printer.letter].all(sheet => card.page.fits_on(sheet)), "it takes two sheets")
+  fits = [printer.a4, printer.letter].all(sheet => card.page.fits_on(sheet))
+  check(fits or scale_of(card.frame) > 1.0, "it takes two sheets")
   card
 }
 
 fn is_edge(mark: Mark) -> Bool {
-  mark.paint == black and mark.points.size == 5 and mark.bounds.bottom - mark.bounds.top > 200.0
+  mark.paint == black and mark.points.size == 5 and mark.bounds.bottom - mark.bounds.top > 130.0
 }
 
 fn read(whole: Page, frame: Bounds) -> Card {
-  page = whole.around(frame.widened(1.0))
+  page = whole.around(frame.widened(scale_of(frame)))
   check_key(page)
-  var card = Card { frame, page, cuts: [], creases: [], crosses: crosses(page) }
+  var card = Card { frame, page, cuts: [], creases: [], crosses: crosses(page, scale_of(frame)) }
   for mark in page.marks {
     // The edges of the cards on each side are near, but aren't this one's.
-    if mark.paint != black or not frame.widened(0.5).holds(mark.bounds) { continue }
+    if mark.paint != black or not frame.widened(0.5 * scale_of(frame)).holds(mark.bounds) {
+      continue
+    }
+
     match look(page, mark) else fail Fault { what: "a black line can't be made out" } {
       :solid => card.cuts.push(mark.points)
       :dotted =>
@@ -89,7 +99,7 @@ fn is_beside(mark: Mark, page: Page, words: Str) -> Bool {
   end = mark.points[mark.points.size - 1]
   page.labels.any(label => {
     label.words == words
-      and 0.0 < label.anchor.x - end.x < 8.0
+      and 0.0 < label.anchor.x - end.x < 2.5 * label.size
       and 0.0 < label.anchor.y - end.y < 0.7 * label.size
   })
 }
@@ -104,7 +114,7 @@ fn look(page: Page, line: Mark) -> Look? {
   }
 
   // A cut may hide the marks at a fold's ends, and those that are left have to be enough.
-  marks = try morse(near, line)
+  marks = try morse(near, line, pen.width)
   if marks.contains("...") and not marks.contains("-") { return :dotted }
   if marks.contains("-.-") and not marks.contains("..") { :dash_dot } else { none }
 }
@@ -127,7 +137,7 @@ fn is_clear(page: Page, line: Mark, width: F64) -> Bool {
 
 // The dots and dashes that show along a line, with ? for a mark that's neither. It's none unless
 // the paper between them is white.
-fn morse(page: Page, line: Mark) -> Text? {
+fn morse(page: Page, line: Mark, width: F64) -> Text? {
   step = 0.05
   own = page.marks.find(line)
   var marks = "", length = 0.0
@@ -139,14 +149,15 @@ fn morse(page: Page, line: Mark) -> Text? {
     }
 
     if shown is some(i) and page.marks[i].paint is not "#fff" | "#000" { return none }
-    if length > 0.0 { marks.add(symbol(replace(edit length, 0.0))) }
+    if length > 0.0 { marks.add(symbol(replace(edit length, 0.0), width)) }
   }
 
-  if length > 0.0 { marks + symbol(length) } else { marks }
+  if length > 0.0 { marks + symbol(length, width) } else { marks }
 }
 
-fn symbol(length: F64) -> Str {
-  if 0.3 < length < 0.62 { "." } else if length > 1.0 { "-" } else { "?" }
+// A dot is about as long as it's wide, and a dash over twice that. Neither may be too small to see.
+fn symbol(length: F64, width: F64) -> Str {
+  if 0.3 < length < width + 0.12 { "." } else if length > max(1.0, 2.0 * width) { "-" } else { "?" }
 }
 
 // Evenly spaced points between two others, at most `step` apart.
@@ -156,15 +167,16 @@ pub fn along(from: Point, to: Point, step: F64) -> List<Point> {
 }
 
 // The centers of the crosses that show, apart from the one in the key.
-fn crosses(page: Page) -> List<Point> {
+fn crosses(page: Page, scale: F64) -> List<Point> {
   var found = List<Point>()
   for i in 1..page.marks.size {
     (first, second) = (page.marks[i - 1], page.marks[i])
     ([a, b], [c, d]) = (first.points[..], second.points[..]) else continue
     center = a.mix(b, 0.5)
-    if (a - b).dot(c - d).abs() > 0.1 or (c.mix(d, 0.5) - center).length() > 0.02 { continue }
+    if (a - b).dot(c - d).abs() > 0.1 * scale * scale { continue }
+    if (c.mix(d, 0.5) - center).length() > 0.02 * scale { continue }
     if is_beside(first, page, "scrap") { continue }
-    if page.mark_at(center) == i and page.paint_at(center + at(0.5, 0.0)) != second.paint {
+    if page.mark_at(center) == i and page.paint_at(center + at(0.5 * scale, 0.0)) != second.paint {
       found.push(center)
     }
   }

@@ -4,14 +4,21 @@
 import ./printer { Point }
 import ./reader
 
-const across = 1501
-const down = 2601
-
 pub data Fold { is_valley: Bool, y: Int, left: Int, right: Int }
-pub data Printout { cuts: List<List<(Int, Int)>>, folds: List<Fold>, crosses: List<(Int, Int)> }
+
+// `across` and `down` count the points on the card, with those on its edges.
+pub data Printout {
+  across: Int,
+  down: Int,
+  cuts: List<List<(Int, Int)>>,
+  folds: List<Fold>,
+  crosses: List<(Int, Int)>,
+}
 
 pub fn lay_out(card: reader.Card) -> Printout {
   Printout {
+    across: tenths(card.frame.right - card.frame.left) + 1,
+    down: tenths(card.frame.bottom - card.frame.top) + 1,
     cuts: card.cuts.map(cut => cut.map(point => in_tenths(card, point))),
     folds: card.creases.map(crease => {
       ((left, y), (right, end_y)) = (in_tenths(card, crease.from), in_tenths(card, crease.to))
@@ -35,11 +42,11 @@ fn tenths(mm: F64) -> Int {
 // What's at each point: 0 for the knife's line, or else the number of a region.
 type Regions = List<i32>
 
-fn index(x: Int, y: Int) -> Int { y * across + x }
+fn Printout.index(self, x: Int, y: Int) -> Int { y * @across + x }
 
 // Blocks off every point within `radius` of the lines.
-fn blocked_by(lines: [List<(Int, Int)>], radius: Int) -> List<Bool> {
-  var blocked = List.filled(across * down, false)
+fn Printout.blocked_by(self, lines: [List<(Int, Int)>], radius: Int) -> List<Bool> {
+  var blocked = List.filled(@across * @down, false)
   for line in lines {
     for i in 1..line.size {
       ((x0, y0), (x1, y1)) = (line[i - 1], line[i])
@@ -49,10 +56,10 @@ fn blocked_by(lines: [List<(Int, Int)>], radius: Int) -> List<Bool> {
           x0 + (2 * (x1 - x0) * step + steps).floor_div(2 * steps),
           y0 + (2 * (y1 - y0) * step + steps).floor_div(2 * steps),
         )
-        for row in max(y - radius, 0)..min(y + radius + 1, down) {
+        for row in max(y - radius, 0)..min(y + radius + 1, @down) {
           reach = (radius * radius - (row - y) * (row - y)).isqrt()
-          for column in max(x - reach, 0)..min(x + reach + 1, across) {
-            blocked[index(column, row)] = true
+          for column in max(x - reach, 0)..min(x + reach + 1, @across) {
+            blocked[@index(column, row)] = true
           }
         }
       }
@@ -66,7 +73,7 @@ data Region { top: Int, area: Int }
 
 // Numbers the regions from 1, a stretch of a row at a time, and measures them too. The card's edge
 // is a cut, so no region reaches the end of a row.
-fn flood(blocked: [Bool]) -> (Regions, List<Region>) {
+fn Printout.flood(self, blocked: [Bool]) -> (Regions, List<Region>) {
   var regions = List.filled(blocked.size, i32(0))
   var found: List<Region> = [Region { top: 0, area: 0 }]
   for start in 0..blocked.size {
@@ -79,14 +86,14 @@ fn flood(blocked: [Bool]) -> (Regions, List<Region>) {
       while not blocked[right] { right += 1 }
       regions[left..right].fill(i32(found.size))
       area += right - left
-      for row in [-across, across] {
+      for row in [-@across, @across] {
         for next in left + row..right + row {
           if not blocked[next] and (next == left + row or blocked[next - 1]) { waiting.push(next) }
         }
       }
     }
 
-    found.push(Region { top: start / across, area })
+    found.push(Region { top: start / @across, area })
   }
 
   (regions, found)
@@ -95,36 +102,36 @@ fn flood(blocked: [Bool]) -> (Regions, List<Region>) {
 // Cuts with a blade that takes off `kerf` on each side, throws away the scraps, and counts what's
 // left. A crumb of a few points is an artifact of the raster, where two lines meet at a slant.
 pub fn Printout.count_pieces(self, kerf: Int) -> Int {
-  (whole, found) = flood(blocked_by(@cuts, 0))
+  (whole, found) = @flood(@blocked_by(@cuts, 0))
   var is_scrap = List.filled(found.size, false)
-  for (x, y) in @crosses { is_scrap[whole[index(x, y)]] = true }
-  var blocked = blocked_by(@cuts, kerf)
+  for (x, y) in @crosses { is_scrap[whole[@index(x, y)]] = true }
+  var blocked = @blocked_by(@cuts, kerf)
   for point, region in whole {
     if is_scrap[region] { blocked[point] = true }
   }
 
-  flood(blocked).1.count(region => region.area > crumb)
+  @flood(blocked).1.count(region => region.area > crumb)
 }
 
 const crumb = 4
 
 // Whether every cross is more than `radius` from the nearest cut.
 pub fn Printout.has_roomy_scraps(self, radius: Int) -> Bool {
-  blocked = blocked_by(@cuts, radius)
-  @crosses.all(((x, y)) => not blocked[index(x, y)])
+  blocked = @blocked_by(@cuts, radius)
+  @crosses.all(((x, y)) => not blocked[@index(x, y)])
 }
 
 // How far the furthest speck of paper, scraps included, is from any that's more than `radius` from
 // every cut. It's counted in steps along the rows and columns, which can't cross the knife's line.
 pub fn Printout.longest_point(self, radius: Int) -> Int {
-  (knife, pared) = (blocked_by(@cuts, 0), blocked_by(@cuts, radius))
+  (knife, pared) = (@blocked_by(@cuts, 0), @blocked_by(@cuts, radius))
   var is_reached = pared.map(is_pared => not is_pared), waiting = List<Int>(), steps = 0
   for point, is_pared in pared {
     if is_pared and not knife[point] { waiting.push(point) }
   }
 
   loop {
-    next = waiting.filter(point => [-across, -1, 1, across].any(way => is_reached[point + way]))
+    next = waiting.filter(point => [-@across, -1, 1, @across].any(way => is_reached[point + way]))
     if next.is_empty() { return steps }
     for point in next { is_reached[point] = true }
     waiting.retain(point => not is_reached[point])
@@ -203,15 +210,16 @@ pub data Joint { fold: Fold, upper: i32, lower: i32, top: Int }
 
 pub fn Printout.joints(self) -> List<Joint> {
   creases = @folds.map(fold => copy [(fold.left, fold.y), (fold.right, fold.y)][..])
-  (panels, found) = flood(blocked_by(@cuts + creases, 0))
+  (panels, found) = @flood(@blocked_by(@cuts + creases, 0))
   @folds.map(fold => {
     // A cut may come close to a fold for a short way, so this looks for a place that's clear.
     xs = List
       .filled_by(fold.right - fold.left, i => fold.left + i)
       .sorted_by(x => (2 * x - fold.left - fold.right).abs())
-    x = xs.first_where(x => panels[index(x, fold.y - 1)] != 0 and panels[index(x, fold.y + 1)] != 0)
-      else panic("a fold has paper on both sides")
-    (upper, lower) = (panels[index(x, fold.y - 1)], panels[index(x, fold.y + 1)])
+    x = xs.first_where(
+      x => panels[@index(x, fold.y - 1)] != 0 and panels[@index(x, fold.y + 1)] != 0
+    ) else panic("a fold has paper on both sides")
+    (upper, lower) = (panels[@index(x, fold.y - 1)], panels[@index(x, fold.y + 1)])
 
     // The knife's own line is a point thick.
     Joint { fold, upper, lower, top: found[upper].top - 1 }
@@ -221,7 +229,8 @@ pub fn Printout.joints(self) -> List<Joint> {
 // Lays the floor on the table and bends every fold the way that it's marked, by one quarter turn to
 // open the card square or by two to shut it. Returns none if the paper would have to tear.
 pub fn fold_up(joints: [Joint], floor: i32, quarter_turns: Int) -> Map<i32, Placing>? {
-  var placed = Map.of_pairs([(floor, Placing { origin: (-(down / 2), 0), way: (1, 0) })])
+  gutter = try joints.first_where(joint => joint.fold.left == 0)
+  var placed = Map.of_pairs([(floor, Placing { origin: (-gutter.fold.y, 0), way: (1, 0) })])
   for _ in joints {
     for joint in joints {
       turns = if joint.fold.is_valley { -quarter_turns } else { quarter_turns }
