@@ -57,6 +57,13 @@ fn reject(beat: Beat, flaw: Flaw) -> never {
   panic("card {beat.number()} is faulty: {flaw.message}")
 }
 
+// What would spoil the card if it were printed at this many times its usual size.
+pub fn Card.find_flaw_at(self, scale: F64) -> Flaw? {
+  if inspection.find_flaw_when_scaled(@pattern, scale) is some(flaw) { return flaw }
+  if not lines.can_be_seen_at(scale) { return :faint_lines }
+  if @history.is_empty() or pencil.can_be_read_at(scale) { none } else { :small_labels }
+}
+
 // All that's printed in gray.
 pub fn Card.artwork(self) -> Html {
   room = ballroom.picture(@beat, @pose.swing, has_door: not @history.is_empty())

@@ -45,7 +45,9 @@ pub fn seamless(outlines: [Outline], tone: Tone) -> Picture {
 }
 
 // A hundredth of a millimeter is finer than any printer. Adding 0 turns -0 into 0.
-pub fn number(value: F64) -> Text { "{value.round_to(2) + 0.0}" }
+pub fn rounded(value: F64) -> F64 { value.round_to(2) + 0.0 }
+
+pub fn number(value: F64) -> Text { "{rounded(value)}" }
 
 // SVG's y runs downward.
 pub fn open_path(points: [Point]) -> Text {

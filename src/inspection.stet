@@ -1,10 +1,12 @@
 // Looks over a sheet for anything that would spoil the card. It knows nothing of how the dancers
 // were drawn, so the costumes can change freely.
 import ./folding { Face, Hinge, Level, cells_per_mm }
+import ./ink
 import ./pattern { Fold, Pattern }
-import ./shapes { Point }
+import ./shapes { Point, at }
 import ./sheet { Sheet }
 import ./stage { Footing, Stance, to_mm }
+import ./strips
 
 pub table Flaw | message: Str {
   in_pieces    | "it would fall into pieces"
@@ -15,6 +17,9 @@ pub table Flaw | message: Str {
   sliver       | "a point would be too thin to cut"
   short_fold   | "a fold would be too short to read"
   beside_fold  | "a cut would run alongside a fold"
+  too_thin     | "some paper would be too thin to cut by hand"
+  faint_lines  | "the lines to cut would be too faint"
+  small_labels | "the door frame's labels would be too small to read"
 }
 
 pub fn find_flaw(paper: Sheet, stance: Stance) -> Flaw? {
@@ -211,11 +216,25 @@ pub fn find_flaw_in_lines(traced: Pattern) -> Flaw? {
   if traced.folds.any(fold => has_cut_alongside(fold, traced.cuts)) { :beside_fold } else { none }
 }
 
-fn has_cut_alongside(fold: Fold, cuts: [List<Point>]) -> Bool {
+const thinnest_strip = 2.5  // In millimeters.
+
+// The limits are in real millimeters, so a card that passes at its usual size may not at another.
+// Shrinking thins its strips and brings cuts nearer to folds, and enlarging lengthens a cut that's
+// beside one.
+pub fn find_flaw_when_scaled(traced: Pattern, scale: F64) -> Flaw? {
+  // A card may only just pass, so this looks at the cuts as they'll be in the file.
+  cuts = traced.cuts.map(cut => cut.map(point => at(ink.rounded(point.x), ink.rounded(point.y))))
+  if strips.narrowest(cuts) * scale < thinnest_strip { return :too_thin }
+  if traced.folds.any(fold => has_cut_alongside(fold, cuts, scale)) { return :beside_fold }
+  none
+}
+
+fn has_cut_alongside(fold: Fold, cuts: [List<Point>], scale: F64 = 1.0) -> Bool {
   var stretches = List<(F64, F64)>()
   for cut in cuts {
     for i in 1..cut.size {
-      (left, right) = part_near(to_mm(fold.level), cut[i - 1], cut[i]) else continue
+      (left, right) =
+        part_near(to_mm(fold.level), fold_clearance / scale, cut[i - 1], cut[i]) else continue
       stretch = (max(left, to_mm(fold.span.left)), min(right, to_mm(fold.span.right)))
       if stretch.0 < stretch.1 { stretches.push(stretch) }
     }
@@ -226,15 +245,15 @@ fn has_cut_alongside(fold: Fold, cuts: [List<Point>]) -> Bool {
   for (left, right) in stretches.sorted_by(stretch => stretch.0) {
     if left > end { start = left }
     end = max(end, right)
-    if end - start > longest_beside_fold { return true }
+    if (end - start) * scale > longest_beside_fold { return true }
   }
 
   false
 }
 
 // The left and right ends of the part of a straight cut that's within the clearance of a level.
-fn part_near(level: F64, from: Point, to: Point) -> (F64, F64)? {
-  (low, high) = (level - fold_clearance, level + fold_clearance)
+fn part_near(level: F64, clearance: F64, from: Point, to: Point) -> (F64, F64)? {
+  (low, high) = (level - clearance, level + clearance)
   if max(from.y, to.y) <= low or min(from.y, to.y) >= high { return none }
   [a, b] = [from, to].map(end => {
     beyond = end.y - end.y.clamp(low, high)

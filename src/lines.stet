@@ -14,6 +14,9 @@ pub fn cuts(paths: [List<Point>]) -> Html {
     """
 }
 
+// A cut's line is 0.4 mm wide, and under 0.3 mm it would be faint.
+pub fn can_be_seen_at(scale: F64) -> Bool { scale >= 0.75 }
+
 pub fn fold(crease: Crease, left: F64, right: F64, y: F64) -> Html {
   broken_line(crease, left, right, y, crease.name, "#000")
 }

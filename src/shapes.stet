@@ -103,8 +103,11 @@ pub fn Axes.circle(self, x: F64, y: F64, radius: F64) -> Outline {
 
 // How far a point is from the nearest part of a line segment.
 pub fn distance_to_segment(point: Point, from: Point, to: Point) -> F64 {
+  (point - nearest_on_segment(point, from, to)).length()
+}
+
+pub fn nearest_on_segment(point: Point, from: Point, to: Point) -> Point {
   span = to - from
-  if span.length_squared() == 0.0 { return (point - from).length() }
-  share = ((point - from).dot(span) / span.length_squared()).clamp(0.0, 1.0)
-  (point - from.mix(to, share)).length()
+  if span.length_squared() == 0.0 { return from }
+  from.mix(to, ((point - from).dot(span) / span.length_squared()).clamp(0.0, 1.0))
 }

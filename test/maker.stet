@@ -1,7 +1,7 @@
 // Makes a printed card on the workbench, and holds it to the rules in NOTES.md.
 import ./printer { Mark, Page, Point, at, black, white }
 import ./reader { Card, Fault, check }
-import ./workbench { Joint }
+import ./workbench { Joint, Printout }
 
 // The figures in an open card, in millimeters. He's measured from the floor, and she from his
 // shoes.
@@ -10,17 +10,25 @@ pub data Figures { his_hat: F64, her_top: F64, her_upper_hand: F64, near: Footin
 // Where a shoe's heel is printed, from the card's left edge, and her slipper, from that heel.
 pub data Footing { heel: F64, slipper: F64 }
 
-pub fn make(card: Card) -> Figures {
+// Cuts out a card of any size.
+pub fn cut(card: Card) -> Printout {
   printout = workbench.lay_out(card)
 
-  // It's one piece, and still is if the knife takes 1.2 mm off each side of every line.
+  // It's one piece, and still is if the knife takes 1.2 mm off each side of every line. With the
+  // line itself that parts a strip of 2.5 mm, which a shrunken card may have, so there it's 1.1 mm.
+  kerf = if reader.scale_of(card.frame) < 1.0 { 11 } else { 12 }
   check(printout.count_pieces(0) == 1, "it falls into pieces")
-  check(printout.count_pieces(12) == 1, "it has a thin neck")
+  check(printout.count_pieces(kerf) == 1, "it has a thin neck")
   check(workbench.narrowest_bridge(card.cuts) >= 2.4, "it has a thin bridge")
   check(printout.longest_point(5) <= 15, "it has a barb")
   check(printout.has_roomy_scraps(12), "a scrap is too thin to cut out")
   check(workbench.longest_cut_beside_fold(card) <= 3.0, "a cut runs alongside a fold")
+  printout
+}
 
+// Cuts out a card of the usual size, and folds it.
+pub fn make(card: Card) -> Figures {
+  printout = cut(card)
   joints = printout.joints()
   gutter = joints.first_where(joint => joint.fold.left == 0) else fail Fault { what: "no gutter" }
   (wall, floor) = (gutter.upper, gutter.lower)

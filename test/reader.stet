@@ -138,7 +138,7 @@ fn is_clear(page: Page, line: Mark, width: F64) -> Bool {
 // The dots and dashes that show along a line, with ? for a mark that's neither. It's none unless
 // the paper between them is white.
 fn morse(page: Page, line: Mark, width: F64) -> Text? {
-  step = 0.05
+  step = width / 10.0
   own = page.marks.find(line)
   var marks = "", length = 0.0
   for point in along(line.points[0], line.points[1], step) {
@@ -155,9 +155,9 @@ fn morse(page: Page, line: Mark, width: F64) -> Text? {
   if length > 0.0 { marks + symbol(length, width) } else { marks }
 }
 
-// A dot is about as long as it's wide, and a dash over twice that. Neither may be too small to see.
+// A dot is about as long as it's wide, and a dash is over twice that.
 fn symbol(length: F64, width: F64) -> Str {
-  if 0.3 < length < width + 0.12 { "." } else if length > max(1.0, 2.0 * width) { "-" } else { "?" }
+  if 0.6 * width < length < 1.24 * width { "." } else if length > 2.0 * width { "-" } else { "?" }
 }
 
 // Evenly spaced points between two others, at most `step` apart.
