@@ -4,7 +4,8 @@ import io
 import system
 import ./arguments
 import ./birthdays { Age, Birthday }
-import ./card
+import ./card { Card }
+import ./envelope { Envelope }
 import ./height { Couple, Height }
 import ./inspection
 import ./pattern
@@ -27,7 +28,8 @@ data Options {
   age: Age?,            // her age now, for a door frame with her height on it
   earlier: List<Text>,  // an earlier birthday, such as 4:98, up to 18 times
   growing: Bool,        // show her growing from card to card, through those birthdays
-  card: CardNumber?,    // draw just this card, which fits on A4 or Letter
+  card: CardNumber?,    // draw just this card, which at its usual size fits on A4 or Letter
+  envelope: Text?,      // size the cards for this envelope, in millimeters, such as 229x162
   preview: Bool,        // show the cards standing open, instead of flat for cutting
   out: cli.File?,       // save to this file instead of printing
 }
@@ -39,6 +41,7 @@ Options is cli.Cli {
   age as "--age N",
   earlier as "--earlier AGE:HEIGHT",
   card as "--card N",
+  envelope as "--envelope SIZE",
   out as "-o --out"
 }
 
@@ -99,6 +102,21 @@ fn check_birthday_arguments(typed: [Text]) {
   }
 }
 
+fn read_envelope(typed: Str) -> Envelope {
+  envelope.parse(typed) else fail Failure.bad_request(
+    "the envelope should be two whole numbers of millimeters from 80 to 400 with an x between them, as in 229x162, but is \"{typed}\""
+  )
+}
+
+fn check_cards_for(wanted: Envelope, cards: [Card]) {
+  for one in cards {
+    flaw = one.find_flaw_at(wanted.scale()) else continue
+    fail Failure.bad_request(
+      "this envelope needs the cards at {wanted.percent()}%, but then on card {one.beat.number()} {flaw.message}"
+    )
+  }
+}
+
 fn run(options: Options) {
   // This comes first, since the other half of an earlier height may have been taken for his or
   // hers.
@@ -107,6 +125,7 @@ fn run(options: Options) {
   if options.words.first() is some(word) { refuse_halves(options.child, word) }
   child = read_height("child", options.child)
   history = read_birthdays(options, child)
+  wanted = options.envelope.map(typed => read_envelope(typed))
   words = read_words(options.words)
   captions = titles.compose(words) catch problem { fail Failure.bad_request(problem.message) }
 
@@ -122,8 +141,12 @@ fn run(options: Options) {
     card.new(couple, beat, captions[Int(beat)], so_far)
   })
 
-  svg = if options.preview { preview.gallery(cards) } else { reel.strip(cards) }
+  if wanted is some(given) { check_cards_for(given, cards) }
+  scale = wanted?.scale() else 1.0
+  svg = if options.preview { preview.gallery(cards) } else { reel.strip(cards, scale) }
   io.save_or_print(options.out?.path(), add => add(svg)) catch e { fail Failure.not_written("{e}") }
+
+  if wanted is some(given) { io.print_error("papas-shoes: {given.describe_cards()}") }
   if not cards.all(one => stage.is_to_scale(parent.millimeters, one.couple.child.millimeters)) {
     io.print_error(
       "papas-shoes: to be big enough to cut, the shorter dancer is drawn at a third of the taller"
