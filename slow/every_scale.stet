@@ -1,5 +1,5 @@
 // Prints every card that there is at the smallest percentage that the program allows it, and at the
-// largest, and has the maker cut it out. It takes several minutes. Run it with
+// largest, and has the maker cut it out. It takes about 15 minutes. Run it with
 // `stet run slow/every_scale.stet` after changing how anything is posed, cut or inspected.
 import cores
 import ../src/card

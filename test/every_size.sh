@@ -16,8 +16,10 @@ is_clear_of_door() {
   } END { exit !(cards == 6 && near == 0) }' "$1"
 }
 
+# This envelope gives the usual file, at 100%, so no card may be refused for it.
 check() {
-  "$PROGRAM" "$1" "$2" -o "$3" || { echo "failed for $1 and $2"; exit 1; }
+  said=$("$PROGRAM" "$1" "$2" --envelope 153x133 -o "$3" 2>&1) ||
+    { echo "failed for $1 and $2: $said"; exit 1; }
   is_clear_of_door "$3" || { echo "a cut is near the door for $1 and $2"; exit 1; }
 }
 
