@@ -12,6 +12,7 @@ of silent film, with your words as its titles and a diagram of how far she's bee
     tmp/main 5ft11 3ft5 "May I? / You may / Round / and round / Again! / Happy birthday" --card 3 -o third.svg
     tmp/main 180 105 "Happy birthday, Ada" --preview -o opened.svg
     tmp/main 180 112 --age 6 --earlier 4:98 --earlier 2:84 --earlier 0:50 --growing -o film.svg
+    tmp/main 180 105 "Happy birthday, Ada" --envelope 229x162 --card 6 -o c5.svg
 
 - A height is in centimeters, or has its unit, as in `1.8m`, `71in` or `5ft11`. Put quotes around
   one with spaces, as in `"3 ft 5 in"`.
@@ -23,8 +24,8 @@ of silent film, with your words as its titles and a diagram of how far she's bee
   A no-break space (U+00A0 or U+202F) inside a word keeps it one word, as in a French "danses ?".
 - Words that aren't in UTF-8 are refused. So are those with a character that an SVG can't hold: a
   control code below U+0020 that isn't white space, U+FFFE or U+FFFF.
-- The whole strip is 91 by 27 cm. `--card N` draws one card, which fits on A4 or Letter. Use that
-  for a home printer, since a browser shrinks and crops the strip.
+- At the usual size, the whole strip is 91 by 27 cm, and `--card N` draws one card, which fits on A4 or
+  Letter. Use that for a home printer, since a browser shrinks and crops the strip.
 - `--preview` shows the cards standing open. Without `-o`, the SVG goes to standard output.
 
 ## From birthday to birthday
@@ -41,7 +42,28 @@ of silent film, with your words as its titles and a diagram of how far she's bee
   twice, an earlier age that isn't below today's, and a height that's taller than a later one. So is
   an earlier height that the very next argument would complete. Write `--earlier "4:3ft 2in"`.
 
+## Cards for your envelope
+A shut card is usually 150 by 130 mm. `--envelope 229x162` gives an envelope's sides, in either order,
+in whole millimeters from 80 to 400. The whole sheet is then drawn at the largest whole percentage that
+leaves 3 mm to spare each way, and standard error says which, as in "drawn at 122%, so a shut card is
+183 by 158.6 mm". The file has the new size, so still print it at actual size. A preview isn't scaled.
+
+**A larger card may need paper larger than A4 or Letter.** Inside a browser's margins, one card fits on
+Letter up to 100%, and on A4 up to 107%.
+
+An envelope is refused, even for a preview, if its percentage would spoil a card that you asked for:
+- **Too thin to cut.** No strip of paper may be under 2.5 mm. Any heights can go down to 96%, and most
+  to 85% for C6 (162x114) or 82% for DL (220x110). None can go below 75%, where the lines get faint.
+- **Labels too small.** The door frame's need 2.5 mm type. So birthdays need 97%, or 149x130.
+- **A cut alongside a fold.** This happens to a few pairs of heights below 96% or above 112%. For C5
+  (229x162) it's 5 pairs of sizes out of 241, such as 180 and 123. You can give a smaller envelope than
+  the one you have, such as 171x149 for 112%.
+
+If you print one card at a time, try your envelope without `--card` first, to check all six.
+
 ## How near to scale
+These lengths, and those under "How sure it is", are for a card at 100% unless they say otherwise.
+
 The taller dancer has a stature of 90 mm, and the other's is in proportion, but at least 30 mm. They
 bend, bow and reach, so the figures differ from those statures:
 - The top of her head is within 3 mm of hers, measured from his shoes, and rises with her stature.
@@ -50,7 +72,7 @@ bend, bow and reach, so the figures differ from those statures:
 
 ## Making a card
 
-1. Print it at 100% on thin card, of about 160 g/m².
+1. Print it at actual size on thin card, of about 160 g/m².
 2. Score the folds. Dash-dot lines are mountains, which point toward you, and dotted lines are valleys.
 3. Cut every solid black line, and throw away the pieces that are marked ×. Never cut anything gray.
 4. Ease the father forward from behind, by his hat and his heel, as you start to close the card. Then
@@ -80,6 +102,9 @@ bend, bow and reach, so the figures differ from those statures:
   Giving each card the right stature and heights, and drawing at those levels, are only tested.
 - For `--growing`, the birthday that's picked for card k of n birthdays is the nearest to
   (k − 1)(n − 1)/5, counting from 0. That the card then shows it is only tested.
+- At the percentage that's picked for an envelope, a card of 150 by 130 mm goes in with 3 real
+  millimeters to spare each way, and it wouldn't at any larger percentage. Reading the envelope, and
+  that the printed card has that size when it's shut, are only tested.
 
 **Checked on every run,** on a 0.2 mm grid, before anything is written: the card is one piece, every
 face has all its hinges, both her feet are hinged to the step that his shoes make, nothing pokes out
@@ -91,20 +116,28 @@ straight above or below it for more than 3 mm at a stretch. That check is only t
 looks at the sprocket holes. There are only 241 pairs of sizes on paper, and test/every_size.sh shows
 that all six cards pass for each, and that no dancer is cut out near the door frame's labels.
 
+With an envelope, each card's lines are checked again, in real millimeters at its printed size: no cut
+runs alongside a fold, no strip is under 2.5 mm, and the lines and the door's labels are big enough.
+Those checks are only tested, and don't look at points, or tongues up to about 5 mm long.
+
 **Only tested:** everything about the SVG. The models in test/ share no code with the program. They
 print a card, read its lines by their ink and its key, and then cut, fold and measure it:
 - Each black line shows, clear of the picture, as solid, dash-dot or dotted, and the key agrees.
 - The card is one piece, with no thin neck, barb or tiny scrap, and it shuts flat and opens square.
 - No cut runs alongside a fold.
-- It fits on one sheet of A4 or Letter, inside a browser's margins.
+- At its usual size, it fits on one sheet of A4 or Letter, inside a browser's margins.
 - Only he holds her up, and each slipper is printed on its own shoe's toe.
 - His hat and her highest point are as near to scale as is said above.
 - Each label on the door is on blank paper, clear of the others and of every cut and fold, and its line
   leads to a mark at her true height.
 - Birthdays change no cut or fold.
+- For an envelope, all the ink keeps its proportions, and the shut card goes in.
 
 `stet test` does that for a sample of cards, and `stet run slow/every_card.stet` for all 1,446, in a few
-minutes. The top of her head is measured in her drawing, at every size. For a few requests, the tests
+minutes, at 100%. `stet run slow/every_scale.stet` cuts out each of them, without folding it, at the
+smallest and the largest percentage that it's allowed.
+
+The top of her head is measured in her drawing, at every size. For a few requests, the tests
 also read the whole strip, the titles and the diagram. The model printer has no letter shapes, so a
 title's fit rests on a table of Times Italic's widths, and a row of very wide letters from another
 script can overrun its card. Nobody has yet made a card from real paper.
