@@ -28,7 +28,7 @@ fn find_fault(parent: Centimeters, child: Centimeters, beat: Beat) -> Text? {
   for order in [scales, scales.reversed()] {
     scale = order.first_where(tried => one.find_flaw_at(tried) is none)
       else panic("a card passes at its usual size")
-    _ = maker.cut(reader.read_card(reel.strip([one], scale))) catch fault {
+    _ = maker.cut(reader.read_card(reel.strip([copy one], scale))) catch fault {
       return "{parent} {child} --card {beat.number()} at {scale}: {fault.what}"
     }
   }
