@@ -80,41 +80,49 @@ bend, bow and reach, so the figures differ from those statures:
 
 ## How sure it is
 
-**Proved.** The proofs are about the design's numbers, and none is about the ink.
-- For paper of no thickness that folds as src/folding.stet says: no face stretches and no hinge tears.
-  Until the card is shut, no two places on the sheet meet. Open square, each hinge is a right angle
-  that turns the way its crease says.
-- The design's only hinges to her are from his shoes and their joined hands.
-- At every size, the layout gives each of her feet a place on its shoe's toe, which it keeps from beat
-  to beat. The shoe that's stepping moves across the card, and the other doesn't. Both shoes share one
-  fold, so it's the picture that shows which foot is on which, and that's only tested.
-- The statures are to scale, to half a millimeter, and one that's under a third of the other becomes a
-  third. Hers never shrinks as she grows. How near the figures come to their statures is only tested.
-- Each step's length in paces is the distance that the foot moves. Turning that into centimeters is
-  only tested.
-- Sharing words among the cards, evenly or at slashes, loses, repeats and reorders none. More than
-  five slashes are refused. Finding the words, breaking lines and fitting them in are only tested.
-- Birthdays that are accepted are all kept, at most 19 of them, in order of age and with today's last,
-  and she's never shorter than at the one before. Reading them, accepting every good list and saying
-  how much she has grown are only tested.
-- Given her stature and two heights, a mark's level is in proportion to within 0.01 mm. Wherever the
-  marks are, the labels' levels stay in order, at least 3 mm apart and from 12 to 94 mm up the wall.
-  Giving each card the right stature and heights, and drawing at those levels, are only tested.
-- For `--growing`, the birthday that's picked for card k of n birthdays is the nearest to
-  (k − 1)(n − 1)/5, counting from 0. That the card then shows it is only tested.
-- At the percentage that's picked for an envelope, a card of 150 by 130 mm goes in with 3 real
-  millimeters to spare each way, and it wouldn't at any larger percentage. Reading the envelope, and
-  that the printed card has that size when it's shut, are only tested.
+**Proved.** The proofs are about the design's numbers, and none is about the ink. So two jobs are only
+tested, for every rule below: turning what you type into exact heights, birthdays, words and an
+envelope, and drawing the right numbers and words on the right card.
+- **Folding.** For paper of no thickness that folds as src/folding.stet says, no face stretches and no
+  hinge tears. Until the card is shut, paper never passes through paper. Open square, each hinge is a
+  right angle that turns the way its crease says.
+- **What holds her up.** She's hinged only to his shoes and their joined hands.
+- **Her feet.** Whatever the heights, each foot has a place on its shoe's toe, and keeps it from beat to
+  beat. The shoe that's stepping moves left or right across the card, and the other doesn't. Both shoes
+  share one fold, so only the picture shows which foot is on which.
+- **Scale.** The dancers' statures on paper are in proportion to their heights, to half a millimeter,
+  except that nobody is under a third of the other. Beside the same parent, hers never shrinks as she
+  grows. How near the figures come to their statures is only tested.
+- **The steps.** Each step's length in paces is the distance that the foot moves. Turning that into how
+  far she's carried, in centimeters or inches, is only tested.
+- **Your words.** Sharing them among the cards loses, repeats and reorders none, and more than five
+  slashes are refused. That each slash starts a new card is only tested, as are breaking the lines and
+  fitting them in.
+- **Birthdays.** If they're accepted, there are at most 19, and all are kept, in order of age with
+  today's last. She's never shorter than at the one before. That every good list is accepted, and how
+  much the card says she has grown, are only tested.
+- **The door frame.** Today's mark is her stature above the top of his shoes, and the others are in
+  proportion to her heights, to within 0.01 mm. However the marks crowd, their labels stay in order, at
+  least 3 mm apart and from 12 to 94 mm up the wall.
+- **`--growing`.** The first card gets her youngest birthday, and the last gets today's. The four between
+  go in equal steps along the list, each to the nearest birthday.
+- **The envelope.** At the percentage that's picked, a card that was 150 by 130 mm goes in with 3 real
+  millimeters to spare each way, and it wouldn't at any larger percentage. That the printed card has
+  that size when it's shut is only tested.
 
-**Checked on every run,** on a 0.2 mm grid, before anything is written: the card is one piece, every
-face has all its hinges, both her feet are hinged to the step that his shoes make, nothing pokes out
-when it's shut, there's no neck under about 2.5 mm, and no point is under a millimeter wide for more
-than about its last 1.5 mm. It's proved that no sheet is traced into lines without passing, and that
-every cell of one that passes is inside the covers, at their sides too. The other checks are only
-tested, by spoiling good cards. Then the lines themselves are checked: no fold has a cut less than 1 mm
-straight above or below it for more than 3 mm at a stretch. That check is only tested too, and none
-looks at the sprocket holes. There are only 241 pairs of sizes on paper, and test/every_size.sh shows
-that all six cards pass for each, and that no dancer is cut out near the door frame's labels.
+**Checked on every run,** before anything is written. First the card is inspected on a 0.2 mm grid:
+- It's one piece, every face has all its hinges, and both her feet are hinged to the top of his shoes.
+- Nothing pokes out when it's shut.
+- There's no neck under about 2.5 mm, and no point is under a millimeter wide for more than about its
+  last 1.5 mm.
+
+Then its lines are drawn, and no fold may have a cut less than 1 mm straight above or below it for more
+than 3 mm at a stretch.
+
+It's proved that no card skips the inspection on the grid, and that nothing on the grid pokes out of one
+that passes. The other checks are only tested, by spoiling good cards, and none looks at the sprocket
+holes. There are only 241 pairs of sizes on paper, and test/every_size.sh shows that all six cards pass
+for each, and that no dancer is cut out near the door frame's labels.
 
 With an envelope, each card's lines are checked again, in real millimeters at its printed size: no cut
 runs alongside a fold, no strip is under 2.5 mm, and the lines and the door's labels are big enough.
