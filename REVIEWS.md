@@ -41,3 +41,45 @@ These follow README.md and NOTES.md, but could hurt a user. The worst is first.
    100%, so under 2.5 mm for DL. Only real paper can say if that still folds.
 
 "ǄǄǄǄǄǄǄǄ" does overrun its card, as you've accepted. Ordinary Russian, Greek and Arabic titles fit.
+
+## 2027-01-07, at 5160a4c, a second look
+
+**No bug found.**
+
+### What I tried
+I looked where the review above didn't, on the built program and with scripts of my own.
+- All 1,446 cards at 100%, rebuilt as polygons from the SVG's lines, with no grid, and folded. Each is one
+  piece of nine faces, with no crossed cuts, loose fold ends or flaps. Every crease turns the way that it's
+  marked, nothing tears or pokes out, and she has three hinges. Each scrap has one cross, and the shortest
+  valley fold still shows four dots. The script did catch three cards that I spoiled.
+- Every Unicode character that a title may hold, read back by an XML parser. All come out as typed, but
+  for white space. Up to 1.4 MB of words, marks, joiners or slashes takes 0.3 seconds or less.
+- 2,172 rows of emoji, symbols and ASCII, measured in Chromium. By eye: mixed directions, a long letter,
+  the most unequal couples, the shoes close up, and a door with 19 real birthdays or 19 equal ones.
+- About 70 odd command lines: dashes among the words, options as values, and ways of writing a height.
+- Saving to a pipe, a folder, a loop of links, a private file and odd names, under a limit on file size,
+  and with standard output or error closed. A save that fails leaves the old file and no stray one.
+- All 241 pairs of sizes in nine more envelopes, from 78% to 264%. Each is drawn, or refused with a reason.
+
+Not tried: real paper, another browser, or Indic and CJK titles on a page.
+
+### For the owner to decide
+An owner could fairly want each of these, but they could hurt a user. The worst is first.
+1. **The refusals in 1 above reach other common envelopes, small and large.** Of the 241 pairs, US A2
+   (146x111) refuses 59, 130x130 refuses 48, US A6 (165x121) 11 and C4 (324x229) 10. No. 10 (241x105)
+   refuses 217. `180 106` is refused for all five, and for 400x400.
+2. **A bare `--` among the words is dropped, and later options become titles.** That's the usual meaning
+   of `--`, but it's also a way to sign a card, and rule 7 promises every word or a reason.
+   `180 105 I love you -- Papa --card 6 -o x.svg` exits with 0, saves nothing, and prints six cards, of
+   which the last three say "--card", "6" and "-o x.svg". With the words in quotes, it's right.
+3. **A bare earlier height is in centimeters, even when all the others are in feet.**
+   `5ft11 3ft5 --age 5 --earlier 4:38`, meant as inches, says "2 ft 2 in taller than at 4", with no
+   warning. Likewise `5.11ft` is drawn as 5 ft 1 in.
+4. **`--card` can give less than was meant, in silence.** `--card 2 --card 5` draws only card 5. And
+   README.md's own `"Happy birthday, Ada" … --card 6` says just "Ada". For all the words on that card,
+   it takes `"/ Happy birthday, Ada"`, which README.md doesn't show.
+5. **The accepted overrun of wide letters takes in about 100 emoji,** such as 🕯, 🕊 and 🎞, when they come
+   without U+FE0F. Eight bare candles (U+1F56F) run over both ends of the title's frame. With U+FE0F they fit.
+6. **The small print needs a font as narrow as Times.** With the file's font changed to DejaVu Serif, to
+   stand for a machine with no Times or Liberation, card 2 of `5ft10 5ft10` runs "without taking a step"
+   into the key's sample of a valley fold. README.md warns only about titles.
