@@ -594,3 +594,12 @@ test "only a card that's written can rule out an envelope" with scenarios {
       == CommandResult { stderr: c5_note }
   })
 }
+
+test "a stray part of an argument isn't taken for a title" with scenarios {
+  (typed, why) = each(
+    ("180 1m 20", "centimeters"),
+    ("180 105 --age 5 --earlier 4:98 3:90", "its own --earlier"),
+    ("180 105 --envelope 229x162 mm", "envelope"),
+  )
+  with_tool(() => { expect is_refusal(run_command(typed), why) })
+}
