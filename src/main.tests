@@ -603,3 +603,66 @@ test "a stray part of an argument isn't taken for a title" with scenarios {
   )
   with_tool(() => { expect is_refusal(run_command(typed), why) })
 }
+
+// The ways to give an option its value, with what's typed next, at the start of a request or later.
+fn each_way_to_give(option: Str, value: Str, next: Str, rest: Str) -> Text {
+  given = "{option}{each(" ", "=")}{value} {next}"
+  each("{given} {rest}", "{rest} {given}", "{rest} Happy {given} birthday")
+}
+
+test "nobody's meter is parted from their centimeters, wherever it's typed" with scenarios {
+  meter = each("1m", "1M", "'1 m'")
+  rest = each("1", "05", "20", "80cm", "'99 CM'", "99 cm")
+  typed = match each("parent", "child", "earlier") {
+    "parent" => "{each("", "--growing", "--card 2", "--card=2", "--")} {meter} {rest} 105"
+    "child" => "{each("180", "180 --preview", "180 --age 5", "180 --", "1m")} {meter} {rest}"
+    else => each_way_to_give("--earlier", "4:{meter}", rest, "180 200 --age 5")
+  }
+
+  with_tool(() => {
+    expect is_refusal(run_command("-o cards.svg {typed}"), "in centimeters")
+    expect read_file("cards.svg") is none
+  })
+}
+
+test "no birthday is lost for want of its own --earlier" with scenarios {
+  another = each("3:90", "0:50cm", "3:0.9m", "3:3ft", "'3:2 ft 11 in'", "5:105", "3:90 2:80")
+  typed = each_way_to_give("--earlier", "4:98", another, "180 105 --age 5 --earlier 1:75")
+  with_tool(() => {
+    expect is_refusal(run_command("{typed} -o cards.svg"), "its own --earlier")
+    expect read_file("cards.svg") is none
+  })
+}
+
+test "an envelope's unit is never a title" with scenarios {
+  rest = each("180 105", "180 105 --envelope 165x165")
+  typed = each_way_to_give("--envelope", "229x162", each("mm", "MM"), rest)
+  with_tool(() => {
+    expect is_refusal(run_command("{typed} -o cards.svg"), "envelope")
+    expect read_file("cards.svg") is none
+  })
+}
+
+test "a title that's only like a part of an argument is printed" with scenarios {
+  set_time_limit(120s)
+  (typed, title) = each(
+    ("2m 95", "six…"),
+    ("180 1m 0", "0"),
+    ("180 1m 100", "100"),
+    ("180 1m 5.5", "5.5"),
+    ("180 1m 5in", "5in"),
+    ("180 1m '5 today'", "today"),
+    ("180 1m --age 5 20", "20"),
+    ("180 1m / 20", "20"),
+    ("180 1.0m 20", "20"),
+    ("180 105 1m 20", "20"),
+    ("--envelope 1m 90 60 --envelope 153x133", "six…"),
+    ("180 105 --age 5 --earlier 4:98 3:15", "3:15"),
+    ("180 105 --earlier 4:98 --age 5 3:90", "3:90"),
+    ("180 105 --envelope 153x133 mmm", "mmm"),
+    ("180 105 --envelope 153x133 / mm", "mm"),
+  )
+  with_tool(() => {
+    expect title_of(reader.read_card(run_command("--card 6 {typed}").stdout)) == [title]
+  })
+}
