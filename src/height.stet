@@ -15,12 +15,43 @@ pub data Couple { parent: Height, child: Height }
 
 const inch = 25.4
 
-// Reads a height such as 180, 180cm, 1.8m, 71in, 5ft11 or 5'11". A bare number is in centimeters.
+// What can come after a height's last number. A bare number is in centimeters.
+table Unit    | suffix: Str | millimeters: F64 | units: Units {
+  inches      | "in"        | inch             | :imperial
+  centimeters | "cm"        | 10.0             | :metric
+  meters      | "m"         | 1000.0           | :metric
+  bare        | ""          | 10.0             | :metric
+}
+
+// The parts of a height, which may not be numbers. 5ft11 has 5 feet, and then 11 inches.
+data Spelling { feet: Text? = none, number: Text, unit: Unit }
+
+fn spell_out(text: Str) -> Spelling {
+  spelled = text.trim().lower_ascii().replace("'", "ft").replace("\"", "in")
+  if spelled.cut_text("ft") is (feet, some(rest)) {
+    number = if rest.is_empty() { "0" } else { rest.trim_suffix("in").trim() }
+    return Spelling { feet: feet.trim(), number, unit: :inches }
+  }
+
+  unit = Unit.all.first_where(one => spelled.ends_with(one.suffix)) else panic("bare fits anything")
+  Spelling { number: spelled.trim_suffix(unit.suffix).trim(), unit }
+}
+
+// In millimeters.
+fn Spelling.length(self) -> F64? {
+  number = try read_number(@number)
+  feet = @feet else return number * @unit.millimeters
+  if number >= 12.0 { none } else { (try read_number(feet) * 12.0 + number) * inch }
+}
+
+// Reads a height such as 180, 180cm, 1.8m, 71in, 5ft11 or 5'11".
 pub fn parse(text: Str) -> Height? {
-  (length, units) = try read_length(text.trim().lower_ascii())
+  spelling = spell_out(text)
+  length = try spelling.length()
   millimeters = try Millimeters.of(try length.round().to_int())
   lost = (length - F64(millimeters)) * F64(nanometers_per_mm)
-  Height { millimeters, units, remainder: lost.round().to_int() else panic("a height is finite") }
+  remainder = lost.round().to_int() else panic("a height is finite")
+  Height { millimeters, units: spelling.unit.units, remainder }
 }
 
 // The true height. A whole number lets 5ft4 equal 162.56 cm, and half an inch be exactly half.
@@ -31,30 +62,9 @@ pub fn is_in_halves(first: Str, second: Str) -> Bool {
   not first.is_blank() and not second.is_blank() and parse("{first} {second}") is not none
 }
 
-fn read_length(text: Str) -> (F64, Units)? {
-  spelled = text.replace("'", "ft").replace("\"", "in")
-  if spelled.cut_text("ft") is (feet, some(rest)) {
-    inches = if rest.is_empty() { 0.0 } else { try read_number(rest.trim_suffix("in")) }
-    if inches >= 12.0 { return none }
-    return ((try read_number(feet) * 12.0 + inches) * inch, :imperial)
-  }
-
-  if spelled.strip_suffix("in") is some(inches) {
-    return (try read_number(inches) * inch, :imperial)
-  }
-
-  if spelled.strip_suffix("cm") is some(number) { return (try read_number(number) * 10.0, :metric) }
-  if spelled.strip_suffix("m") is some(meters) {
-    return (try read_number(meters) * 1000.0, :metric)
-  }
-
-  (try read_number(spelled) * 10.0, :metric)
-}
-
-// Unlike `to_float`, this takes spaces around the number, and no sign or exponent.
+// Unlike `to_float`, this takes no sign or exponent.
 fn read_number(text: Str) -> F64? {
-  number = text.trim()
-  if number.bytes.all(byte => byte.is_digit() or byte == '.') { number.to_float() } else { none }
+  if text.bytes.all(byte => byte.is_digit() or byte == '.') { text.to_float() } else { none }
 }
 
 // Writes a length to the nearest centimeter or inch.
