@@ -1,6 +1,9 @@
 # Notes
 
 ## Open questions
+- **Does a stray birthday have to fit the others to be refused?** After an `--earlier`, we refuse any
+  argument that reads as an age and a height, even one that's too old or too tall to be given with
+  these, such as "7:30" for a child of 5. Otherwise a mistyped birthday would be printed as a title.
 - **Should a card be redrawn for an envelope that plain scaling can't suit?** Rules 5, 8 and 9 are in
   real millimeters, so we refuse an envelope, even one from 80 to 400, if a card would break one of
   them at its percentage. That includes C6 with birthdays, and C5 for a few pairs of heights.

@@ -20,6 +20,9 @@ of silent film, with your words as its titles and a diagram of how far she's bee
   height, the request is refused. A blank argument is never part of a height. So `6ft 3ft 5in` and
   `6ft 3ft 5 Happy birthday` need quotes round the whole height or the whole title, while
   `6ft 3ft "5 years old today"` is fine. For a title that's just "5", write `6ft 3ft / 5`.
+- `1m` is refused if the very next argument is a whole number from 1 to 99, with or without `cm`, as in
+  `180 1m 20`. Write `120`. That goes for any height, even in `1m 80`, but only for `1m`, whatever its
+  case and spaces. So `2m 95` is two people, and `180 1.0m 20` and `180 1m "20 today"` have titles.
 - The words are shared among the cards. To choose the breaks, put a `/` with spaces around it.
   A no-break space (U+00A0 or U+202F) inside a word keeps it one word, as in a French "danses ?".
 - Words that aren't in UTF-8 are refused. So are those with a character that an SVG can't hold: a
@@ -41,12 +44,16 @@ of silent film, with your words as its titles and a diagram of how far she's bee
 - These are refused: `--earlier` without `--age`, `--growing` without `--earlier`, an age that's given
   twice, an earlier age that isn't below today's, and a height that's taller than a later one. So is
   an earlier height that the very next argument would complete. Write `--earlier "4:3ft 2in"`.
+- Each birthday needs its own `--earlier`, so `--earlier 4:98 3:90` is refused. That goes by whether the
+  very next argument is an age and a height, and not by whether they fit the others. So "7:30" is
+  refused there too, while "3:15" is a title. To have either as a title, put it before the option.
 
 ## Cards for your envelope
 A shut card is usually 150 by 130 mm. `--envelope 229x162` gives an envelope's sides, in either order,
 in whole millimeters from 80 to 400. The whole sheet is then drawn at the largest whole percentage that
 leaves 3 mm to spare each way, and standard error says which, as in "drawn at 122%, so a shut card is
 183 by 158.6 mm". The file has the new size, so still print it at actual size. A preview isn't scaled.
+If the very next argument is just `mm`, in either case, it's refused. Any other unit there is a title.
 
 **A larger card may need paper larger than A4 or Letter.** Inside a browser's margins, one card fits on
 Letter up to 100%, and on A4 up to 107%.

@@ -62,6 +62,14 @@ pub fn is_in_halves(first: Str, second: Str) -> Bool {
   not first.is_blank() and not second.is_blank() and parse("{first} {second}") is not none
 }
 
+// Whether two arguments could be a meter and the centimeters that go with it, as in 1m 20.
+pub fn is_meter_and_rest(first: Str, second: Str) -> Bool {
+  rest = spell_out(second)
+  spell_out(first) == Spelling { number: "1", unit: :meters }
+    and rest.unit is :centimeters | :bare
+    and rest.number.parse_digits(10) is some(1..=99)
+}
+
 // Unlike `to_float`, this takes no sign or exponent.
 fn read_number(text: Str) -> F64? {
   if text.bytes.all(byte => byte.is_digit() or byte == '.') { text.to_float() } else { none }

@@ -45,6 +45,10 @@ Options is cli.Cli {
   out as "-o --out"
 }
 
+const options_with_values: List<Text> = [
+  "--age", "--earlier", "--card", "--envelope", "-o", "--out",
+]
+
 type CardNumber = Int where 1 <= it <= 6
 
 // Each case holds the message for the user.
@@ -93,12 +97,38 @@ fn refuse_halves(first: Str, second: Str) {
   }
 }
 
-fn check_birthday_arguments(typed: [Text]) {
-  if arguments.uses_of("--age", typed).size > 1 { fail Failure.bad_request("--age is given twice") }
+fn refuse_meter_and_rest(first: Str, second: Str) {
+  if height.is_meter_and_rest(first, second) {
+    fail Failure.bad_request(
+      "\"{first}\" and \"{second}\" could be one height, so give it in centimeters, as in 120 for 1 m 20"
+    )
+  }
+}
+
+// Refuses an argument that looks like the rest of the one before it.
+fn refuse_stray_parts(typed: [Text]) {
   for earlier in arguments.uses_of("--earlier", typed) {
-    if earlier.value.cut(':').1 is some(tall) and earlier.next is some(next) {
-      refuse_halves(tall, next)
+    (some(tall), some(next)) = (earlier.value.cut(':').1, earlier.next) else continue
+    refuse_halves(tall, next)
+    refuse_meter_and_rest(tall, next)
+    if birthdays.parse(next) is not none {
+      fail Failure.bad_request(
+        "\"{next}\" could be another birthday, and each one needs its own --earlier"
+      )
     }
+  }
+
+  for size in arguments.uses_of("--envelope", typed) {
+    next = size.next else continue
+    if envelope.parse(size.value) is not none and next.trim().equals_no_case_ascii("mm") {
+      fail Failure.bad_request(
+        "an envelope is always in millimeters, so leave out the \"{next}\" after it"
+      )
+    }
+  }
+
+  for tall in arguments.operands(options_with_values, typed).first_items(2) {
+    if tall.next is some(next) { refuse_meter_and_rest(tall.value, next) }
   }
 }
 
@@ -118,14 +148,16 @@ fn check_cards_for(wanted: Envelope, cards: [Card]) {
 }
 
 fn run(options: Options) {
-  // This comes first, since the other half of an earlier height may have been taken for his or
-  // hers.
-  check_birthday_arguments(Env.args().map(argument => "{argument}"))
+  typed = Env.args().map(argument => "{argument}")
+  if arguments.uses_of("--age", typed).size > 1 { fail Failure.bad_request("--age is given twice") }
+
+  // This comes before the heights are read, since a stray part may have been taken for one.
+  refuse_stray_parts(typed)
   parent = read_height("parent", options.parent)
   if options.words.first() is some(word) { refuse_halves(options.child, word) }
   child = read_height("child", options.child)
   history = read_birthdays(options, child)
-  wanted = options.envelope.map(typed => read_envelope(typed))
+  wanted = options.envelope.map(size => read_envelope(size))
   words = read_words(options.words)
   captions = titles.compose(words) catch problem { fail Failure.bad_request(problem.message) }
 

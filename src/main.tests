@@ -666,3 +666,14 @@ test "a title that's only like a part of an argument is printed" with scenarios 
     expect title_of(reader.read_card(run_command("--card 6 {typed}").stdout)) == [title]
   })
 }
+
+test "no option's value can be taken for a height, since every option that has one is listed"
+    with scenarios {
+  with_tool(() => {
+    usages = run_command("--help").stdout.lines().map(line => copy line.trim().cut_text("  ").0)
+    with_values = usages
+      .filter(usage => usage.starts_with("-") and usage != usage.lower_ascii())
+      .flat_map(usage => usage.cut_last(' ').0.split_text(", ").map(name => copy name))
+    expect with_values == options_with_values
+  })
+}
