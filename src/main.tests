@@ -677,3 +677,13 @@ test "no option's value can be taken for a height, since every option that has o
     expect with_values == options_with_values
   })
 }
+
+test "a height isn't read in a unit that I didn't mean" with scenarios {
+  (typed, why) = each(
+    ("5ft11 3ft5 --age 5 --earlier 4:38", "unit"),
+    ("5ft11 41", "unit"),
+    ("5.11ft 105", "inches"),
+    ("5.5ft6 105", "inches"),
+  )
+  with_tool(() => { expect is_refusal(run_command(typed), why) })
+}
