@@ -687,3 +687,49 @@ test "a height isn't read in a unit that I didn't mean" with scenarios {
   )
   with_tool(() => { expect is_refusal(run_command(typed), why) })
 }
+
+type Tenths = Int where 10 <= it <= 1180
+
+fn decimal(tenths: Int) -> Text { "{tenths / 10}.{tenths % 10}".trim_suffix(".0") }
+
+test "a bare number that could be her height in inches is never drawn in centimeters" (
+  one: Tenths,
+  other: Tenths,
+) with scenarios {
+  // The one in inches is a person's height, and the bare one is no taller.
+  tall = max(max(one, other), 120)
+  bare = decimal(each(min(one, other), tall))
+  beside = each("{decimal(tall)}in", "{tall / 120}ft{decimal(tall % 120)}")
+  typed = each("{beside} {bare}", "180 {beside} --age 5 --earlier 3:30cm --earlier 4:{bare}")
+  with_tool(() => {
+    expect is_refusal(run_command("{typed} -o cards.svg"), "its unit")
+    expect read_file("cards.svg") is none
+  })
+}
+
+test "any other bare number is in centimeters, and so is one that says so" with scenarios {
+  set_time_limit(120s)
+  (typed, printed) = each(
+    ("5ft11 71.01", "his partner 71 cm"),
+    ("5ft11 41cm", "his partner 41 cm"),
+    ("180 41", "his partner 41 cm"),
+    ("41 5ft11", "Papa 41 cm"),
+    ("5ft11 3ft5 --age 5 --earlier 0:41.01", "0 · 41 cm"),
+    ("5ft11 3ft5 --age 5 --earlier 0:38cm", "0 · 38 cm"),
+    ("5ft11 3ft5 --age 5 --earlier 0:50", "0 · 50 cm"),
+    ("5ft11 105 --age 5 --earlier 0:38", "0 · 38 cm"),
+  )
+  with_tool(() => {
+    expect run_command("{typed} --card 1").stdout.contains(printed)
+  })
+}
+
+test "feet are whole, in anybody's height" with scenarios {
+  feet = each("3.5", "3.11", "3.0", "3.", ".5")
+  tall = shlex.quote("{feet}{each("ft", " FT", "'", "ft6", "ft 5.5 in", "'6\"")}")
+  typed = each("{tall} 105", "180 {tall}", "180 170 --age 17 --earlier 4:{tall}")
+  with_tool(() => {
+    expect is_refusal(run_command("{typed} -o cards.svg"), "whole feet and inches")
+    expect read_file("cards.svg") is none
+  })
+}
