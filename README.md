@@ -15,7 +15,10 @@ of silent film, with your words as its titles and a diagram of how far she's bee
     tmp/main 180 105 "Happy birthday, Ada" --envelope 229x162 --card 6 -o c5.svg
 
 - A height is in centimeters, or has its unit, as in `1.8m`, `71in` or `5ft11`. Put quotes around
-  one with spaces, as in `"3 ft 5 in"`.
+  one with spaces, as in `"3 ft 5 in"`. Feet are whole, so `5.11ft` is refused, but `3ft5.5` is fine.
+- Beside a parent's height in feet or inches, her bare number needs a unit if, as inches, she'd be no
+  taller. So `5ft11 41` is refused, but `5ft11 72` is a child of 72 cm, even if you meant inches. The
+  parent's bare number is always in centimeters.
 - If the child's height and the first argument of the words, joined by a space, would be accepted as a
   height, the request is refused. A blank argument is never part of a height. So `6ft 3ft 5in` and
   `6ft 3ft 5 Happy birthday` need quotes round the whole height or the whole title, while
@@ -37,6 +40,8 @@ of silent film, with your words as its titles and a diagram of how far she's bee
 - `--earlier 4:98` adds an earlier age and her height then, up to 18 times and in any order. Each gets
   a mark and a label, and the card says how she has grown since the latest, as in "Age 5 · 7 cm taller
   than at 4". Labels move apart where they'd crowd, and a fine line joins each to its mark.
+- If today's height is in feet or inches, a bare earlier one needs a unit if, as inches, it would be no
+  taller. So beside `3ft5`, `4:38` is refused, and `0:50` is 50 cm. The parent's units don't count here.
 - Today's mark is her stature on paper above the top of his shoes. The others are in proportion to her
   true heights, even when she's drawn larger than life.
 - `--growing` spreads the birthdays evenly over the six cards, from her youngest to today's. Each card

@@ -37,21 +37,34 @@ fn spell_out(text: Str) -> Spelling {
   Spelling { number: spelled.trim_suffix(unit.suffix).trim(), unit }
 }
 
-// In millimeters.
-fn Spelling.length(self) -> F64? {
+// This is none unless the parts are numbers that add up to a person's height.
+fn Spelling.measure(self) -> (Millimeters, Remainder)? {
   number = try read_number(@number)
-  feet = @feet else return number * @unit.millimeters
-  if number >= 12.0 { none } else { (try read_number(feet) * 12.0 + number) * inch }
+  if @feet is not none and number >= 12.0 { return none }
+  length = (try read_number(@feet else "0") * 12.0 + number) * @unit.millimeters
+  millimeters = try Millimeters.of(try length.round().to_int())
+  lost = (length - F64(millimeters)) * F64(nanometers_per_mm)
+  (millimeters, lost.round().to_int() else panic("a height is finite"))
 }
 
 // Reads a height such as 180, 180cm, 1.8m, 71in, 5ft11 or 5'11".
 pub fn parse(text: Str) -> Height? {
+  if has_decimal_feet(text) { return none }
   spelling = spell_out(text)
-  length = try spelling.length()
-  millimeters = try Millimeters.of(try length.round().to_int())
-  lost = (length - F64(millimeters)) * F64(nanometers_per_mm)
-  remainder = lost.round().to_int() else panic("a height is finite")
+  (millimeters, remainder) = try spelling.measure()
   Height { millimeters, units: spelling.unit.units, remainder }
+}
+
+// Such feet aren't read, since 5.11ft is as likely to mean 5 ft 11 in.
+pub fn has_decimal_feet(text: Str) -> Bool { spell_out(text).feet?.has('.') else false }
+
+// Whether this is a bare number that could be in inches, for someone who's no taller than `beside`.
+pub fn could_be_inches(text: Str, beside: Height) -> Bool {
+  spelling = spell_out(text)
+  inches = read_number(spelling.number) else return false
+  spelling.unit == :bare
+    and beside.units == :imperial
+    and (inches * inch * F64(nanometers_per_mm)).round() <= F64(beside.nanometers())
 }
 
 // The true height. A whole number lets 5ft4 equal 162.56 cm, and half an inch be exactly half.
@@ -59,7 +72,9 @@ pub fn Height.nanometers(self) -> Int { @millimeters * nanometers_per_mm + @rema
 
 // Whether two arguments could be one height that was typed without quotes.
 pub fn is_in_halves(first: Str, second: Str) -> Bool {
-  not first.is_blank() and not second.is_blank() and parse("{first} {second}") is not none
+  not first.is_blank()
+    and not second.is_blank()
+    and spell_out("{first} {second}").measure() is not none
 }
 
 // Whether two arguments could be a meter and the centimeters that go with it, as in 1m 20.

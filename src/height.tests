@@ -16,6 +16,11 @@ test "refuses what isn't a person's height" {
   ) is none
 }
 
+test "feet are whole, though the inches after them needn't be" {
+  expect parse(each("5.11ft", "5.5ft6", "6.0ft", "5.5'")) is none
+  expect parse("3ft5.5") == parse("41.5in")
+}
+
 test "feet and inches with only a space between aren't read as one number" {
   expect parse(each("3 5\"", "3 5", "4 2in")) is none
 }

@@ -54,7 +54,23 @@ type CardNumber = Int where 1 <= it <= 6
 // Each case holds the message for the user.
 type Failure = bad_request(Text) | not_written(Text)
 
-fn read_height(whose: Str, typed: Str) -> Height {
+// `beside` is a height whose units this one may have been meant to share.
+fn refuse_unclear_unit(typed: Str, beside: Height?) {
+  if height.has_decimal_feet(typed) {
+    fail Failure.bad_request(
+      "\"{typed}\" has a decimal point in its feet, so give whole feet and inches, as in 5ft11 or 3ft5.5"
+    )
+  }
+
+  if beside is some(other) and height.could_be_inches(typed, other) {
+    fail Failure.bad_request(
+      "\"{typed}\" could be in inches or centimeters, so give its unit, as in 38in or 98cm"
+    )
+  }
+}
+
+fn read_height(whose: Str, typed: Str, beside: Height? = none) -> Height {
+  refuse_unclear_unit(typed, beside)
   height.parse(typed) else fail Failure.bad_request(
     "the {whose}'s height should be from 30 cm to 3 m, as in 180, 1.8m or 5ft11, but is \"{typed}\""
   )
@@ -66,7 +82,8 @@ fn read_words(words: [Text]) -> Text {
     else fail Failure.bad_request("the words aren't in UTF-8, so they'd be printed as rubbish")
 }
 
-fn read_birthday(typed: Str) -> Birthday {
+fn read_birthday(typed: Str, today: Height) -> Birthday {
+  if typed.cut(':').1 is some(tall) { refuse_unclear_unit(tall, beside: today) }
   birthdays.parse(typed) else fail Failure.bad_request(
     "an --earlier birthday should be an age from 0 to 99 and a height from 30 cm to 3 m, as in 4:98 or 4:3ft2, but is \"{typed}\""
   )
@@ -83,7 +100,7 @@ fn read_birthdays(options: Options, child: Height) -> List<Birthday> {
     fail Failure.bad_request("--earlier needs --age, for how old she is now")
   }
 
-  earlier = options.earlier.map(typed => read_birthday(typed))
+  earlier = options.earlier.map(typed => read_birthday(typed, child))
   birthdays.in_order(earlier, Birthday { age, height: child }) catch problem {
     fail Failure.bad_request(problem.message())
   }
@@ -155,7 +172,7 @@ fn run(options: Options) {
   refuse_stray_parts(typed)
   parent = read_height("parent", options.parent)
   if options.words.first() is some(word) { refuse_halves(options.child, word) }
-  child = read_height("child", options.child)
+  child = read_height("child", options.child, beside: parent)
   history = read_birthdays(options, child)
   wanted = options.envelope.map(size => read_envelope(size))
   words = read_words(options.words)

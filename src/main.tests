@@ -125,7 +125,13 @@ test "refuses a height that isn't one" with scenarios {
 }
 
 test "half a height isn't taken for a title" with scenarios {
-  typed = each("6ft 3ft 5in", "180 60 in --card 1", "6ft 3ft 5 Happy birthday", "180 105 cm")
+  typed = each(
+    "6ft 3ft 5in",
+    "180 60 in --card 1",
+    "6ft 3ft 5 Happy birthday",
+    "180 105 cm",
+    "6ft 3.5 ft",
+  )
   with_tool(() => {
     result = run_command(typed)
     expect result.exit_code == 2 and result.stdout == "" and result.stderr.contains("quotes")
