@@ -739,3 +739,10 @@ test "feet are whole, in anybody's height" with scenarios {
     expect read_file("cards.svg") is none
   })
 }
+
+test "my signature isn't lost to a bare --" with scenarios {
+  with_tool(() => {
+    expect is_refusal(run_command("180 105 I love you -- Papa --card 6 -o x.svg"), "quotes")
+    expect read_file("x.svg") is none
+  })
+}
