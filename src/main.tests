@@ -746,3 +746,29 @@ test "my signature isn't lost to a bare --" with scenarios {
     expect read_file("x.svg") is none
   })
 }
+
+test "wherever a bare -- is, it only ends the options, or I'm told to use quotes" with scenarios {
+  set_time_limit(120s)
+  word = each("Love", "/", "-", "-3")
+  typed: List<Text> = ["180", "105", "''", word, "Papa"]
+  at = each(0..=typed.size)
+  request = "--card 6 {typed[..at].join(" ")} {each("--", "--age 5 --")} {typed[at..].join(" ")}"
+  with_tool(() => {
+    result = run_command(request)
+    if typed[..at].has(word) {
+      expect is_refusal(result, "quotes round all the words")
+    } else {
+      expect result.exit_code == 0 and result.stdout.contains(">Papa</text>")
+    }
+  })
+}
+
+test "a dash is printed if it's in quotes, or after a -- that came before any word" with scenarios {
+  set_time_limit(120s)
+  with_tool(() => {
+    printed = run_command("2m 95 --card 6 '/ Love -- Papa'").stdout
+    expect title_of(reader.read_card(printed)).join(" ") == "Love -- Papa"
+    expect run_command("2m 95 --card 6 -o signed.svg -- / Love -- Papa") == CommandResult {}
+    expect read_file("signed.svg") == printed
+  })
+}
