@@ -28,6 +28,9 @@ of silent film, with your words as its titles and a diagram of how far she's bee
   case and spaces. So `2m 95` is two people, and `180 1.0m 20` and `180 1m "20 today"` have titles.
 - The words are shared among the cards. To choose the breaks, put a `/` with spaces around it.
   A no-break space (U+00A0 or U+202F) inside a word keeps it one word, as in a French "danses ?".
+- If the first bare `--` comes after a word or a `/`, as in `I love you -- Papa`, it's refused, so put
+  quotes round all the words. Before any word, it ends the options and isn't printed. A blank argument
+  isn't a word.
 - Words that aren't in UTF-8 are refused. So are those with a character that an SVG can't hold: a
   control code below U+0020 that isn't white space, U+FFFE or U+FFFF.
 - At the usual size, the whole strip is 91 by 27 cm, and `--card N` draws one card, which fits on A4 or

@@ -33,3 +33,13 @@ pub fn operands(with_values: [Text], arguments: [Text]) -> List<Use> {
 
   found
 }
+
+// Those of the last operands that came before the first bare --, or none of them if there isn't
+// one.
+pub fn before_dashes(last_operands: [Text], arguments: [Text]) -> [Text] {
+  from last_operands
+
+  at = arguments.find("--") else return last_operands[..0]
+  after = arguments.size - at - 1
+  last_operands[..max(last_operands.size - after, 0)]
+}

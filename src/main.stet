@@ -149,6 +149,15 @@ fn refuse_stray_parts(typed: [Text]) {
   }
 }
 
+// A bare -- among the words is more likely to be a dash than the end of the options.
+fn refuse_lost_dash(words: [Text], typed: [Text]) {
+  if arguments.before_dashes(words, typed).any(word => not word.is_blank()) {
+    fail Failure.bad_request(
+      "a bare -- would end the options, and not be printed, so put quotes round all the words"
+    )
+  }
+}
+
 fn read_envelope(typed: Str) -> Envelope {
   envelope.parse(typed) else fail Failure.bad_request(
     "the envelope should be two whole numbers of millimeters from 80 to 400 with an x between them, as in 229x162, but is \"{typed}\""
@@ -166,6 +175,7 @@ fn check_cards_for(wanted: Envelope, cards: [Card]) {
 
 fn run(options: Options) {
   typed = Env.args().map(argument => "{argument}")
+  refuse_lost_dash(options.words, typed)
   if arguments.uses_of("--age", typed).size > 1 { fail Failure.bad_request("--age is given twice") }
 
   // This comes before the heights are read, since a stray part may have been taken for one.
