@@ -772,3 +772,24 @@ test "a dash is printed if it's in quotes, or after a -- that came before any wo
     expect read_file("signed.svg") == printed
   })
 }
+
+test "half an inch rounds up, on the door and by the diagram" with scenarios {
+  set_time_limit(120s)
+  with_tool(() => {
+    typed = "6ft 3ft5.5 --age 5 --earlier 4:3ft4.5 --card 6"
+    one = reader.read_card(print_and_save(typed, "half.svg"))
+    expect door_of(one).map(mark => mark.0) == ["4 · 3 ft 5 in", "5 · 3 ft 6 in"]
+    expect diagram_of(one).last_items(2)
+      == ["Papa 6 ft 0 in · his partner 3 ft 6 in", "Age 5 · 1 in taller than at 4"]
+  })
+}
+
+test "every height on a card is rounded just once" with scenarios {
+  set_time_limit(120s)
+  with_tool(() => {
+    typed = "1.7949m 104.45 --age 5 --earlier 4:98.49 --card 6"
+    one = reader.read_card(run_command(typed).stdout)
+    expect door_of(one).map(mark => mark.0) == ["4 · 98 cm", "5 · 104 cm"]
+    expect diagram_of(one).has("Papa 179 cm · his partner 104 cm")
+  })
+}
