@@ -82,3 +82,33 @@ test "half an inch rounds up, and a sixteenth less rounds down, at every height"
     expect growth(before, nearly) is none and growth(before, half) == "1 in"
   }
 }
+
+// The digits after a whole centimeter or inch, and whether they make a half or more.
+fn each_fraction() -> (Text, Bool) {
+  (tenths, more) = (each(0, 4, 5, 9), each("", "5", "9", "0".repeat(20) + "1", "9".repeat(20)))
+  ("{tenths}{more}", tenths >= 5)
+}
+
+test "any metric height is described to the nearest centimeter, however many digits it has" {
+  (fraction, goes_up) = each_fraction()
+  for whole in 30..300 {
+    nearest = if goes_up { whole + 1 } else { whole }
+    meters = "{whole / 100}.{(whole % 100).zero_pad(2)}{fraction}m"
+    for typed in ["{whole}.{fraction}", "{whole}.{fraction} cm", meters] {
+      expect parse(typed)?.describe() == "{nearest} cm"
+    }
+  }
+}
+
+test "any other height is described to the nearest inch" {
+  (fraction, goes_up) = each_fraction()
+  for whole in 12..118 {
+    nearest = if goes_up { whole + 1 } else { whole }
+    expect parse("{whole}.{fraction}in")?.describe() == "{nearest / 12} ft {nearest % 12} in"
+
+    // So many nines after 11 inches are read as 12, which is refused.
+    if whole % 12 == 11 and fraction == "9".repeat(21) { continue }
+    expect parse("{whole / 12}ft{whole % 12}.{fraction}")?.describe()
+      == "{nearest / 12} ft {nearest % 12} in"
+  }
+}
