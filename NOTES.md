@@ -31,6 +31,8 @@ Their millimeters are those of the printed card, whatever its percentage.
 10. Birthdays never change a cut or a fold. Each card has exactly those of the plain card for its
     beat and heights.
 11. A card that's made for my envelope goes into it when shut, with at least 3 mm to spare each way.
+12. Every height on a card is the one that I typed, to the nearest centimeter or inch. It's rounded
+    just once, and a half goes up.
 
 ## Other rules
 Lengths on a card are given at 100%.
@@ -50,8 +52,8 @@ Lengths on a card are given at 100%.
 - The distance that she's carried is that of the point between her feet, in the parent's units.
 - The door frame takes the place of the right-hand window and the palm, so the moon rises in the
   other window.
-- A mark's label gives her height as the diagram does: to the nearest millimeter, and then in whole
-  centimeters, or feet and inches. So `1.61m` is "161 cm", and `41in` is "3 ft 5 in".
+- A height is printed in whole centimeters, or feet and inches, whichever it was typed in. So `1.61m`
+  is "161 cm", and `41in` is "3 ft 5 in".
 - How much she has grown comes from the heights as they were typed, and a half rounds up. So it can
   differ by one from the difference between two labels.
 - Her heights are compared exactly as typed. So 162.6 at one birthday and 5ft4, which is 162.56 cm, at

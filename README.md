@@ -26,6 +26,8 @@ of silent film, with your words as its titles and a diagram of how far she's bee
 - `1m` is refused if the very next argument is a whole number from 1 to 99, with or without `cm`, as in
   `180 1m 20`. Write `120`. That goes for any height, even in `1m 80`, but only for `1m`, whatever its
   case and spaces. So `2m 95` is two people, and `180 1.0m 20` and `180 1m "20 today"` have titles.
+- Every height that's printed is the one that you typed, to the nearest centimeter or inch, with a half
+  going up. So 104.45 is "104 cm", and `3ft5.5` is "3 ft 6 in".
 - The words are shared among the cards. To choose the breaks, put a `/` with spaces around it.
   A no-break space (U+00A0 or U+202F) inside a word keeps it one word, as in a French "danses ?".
 - If the first bare `--` comes after a word or a `/`, as in `I love you -- Papa`, it's refused, so put

@@ -17,14 +17,15 @@ type Centimeters = Int where 60 <= it <= 180
 
 fn find_fault(parent: Centimeters, child: Centimeters, beat: Beat) -> Text? {
   couple = Couple {
-    parent: Height { millimeters: 10 * parent, units: :metric },
-    child: Height { millimeters: 10 * child, units: :metric },
+    parent: Height { millimeters: 10 * parent, units: :metric, rounded: parent },
+    child: Height { millimeters: 10 * child, units: :metric, rounded: child },
   }
 
   // Nineteen long labels, all down the door.
-  history = List.filled_by(19, i => Birthday {
-    age: 81 + i,
-    height: Height { millimeters: 300 + (10 * child - 300) * i / 18, units: :imperial },
+  history = List.filled_by(19, i => {
+    millimeters = 300 + (10 * child - 300) * i / 18
+    rounded = (10 * millimeters + 127) / 254
+    Birthday { age: 81 + i, height: Height { millimeters, units: :imperial, rounded } }
   })
 
   title = titles.Title { lines: ["Waltz"], size: 15.0 }

@@ -19,8 +19,8 @@ const most_percent = 264
 
 fn find_fault(parent: Centimeters, child: Centimeters, beat: Beat) -> Text? {
   couple = Couple {
-    parent: Height { millimeters: 10 * parent, units: :metric },
-    child: Height { millimeters: 10 * child, units: :metric },
+    parent: Height { millimeters: 10 * parent, units: :metric, rounded: parent },
+    child: Height { millimeters: 10 * child, units: :metric, rounded: child },
   }
 
   one = card.new(couple, beat, titles.Title { lines: ["Waltz"], size: 15.0 })

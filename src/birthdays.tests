@@ -43,8 +43,10 @@ type Young = Int where 0 <= it <= 5
 type Small = Int where 1000 <= it <= 1002
 
 test "birthdays are refused just when two of them clash" (drawn: List<(Young, Small)>) {
-  all = drawn.first_items(4)
-    .map(((age, millimeters)) => Birthday { age, height: Height { millimeters, units: :metric } })
+  all = drawn.first_items(4).map(((age, millimeters)) => Birthday {
+    age,
+    height: Height { millimeters, units: :metric, rounded: 100 },
+  })
 
   today = all.last() else return
   earlier = all[..all.size - 1]

@@ -2,8 +2,8 @@ import ./height { Height }
 import ../test/printer
 
 const couple = Couple {
-  parent: Height { millimeters: 1800, units: :metric },
-  child: Height { millimeters: 1200, units: :metric },
+  parent: Height { millimeters: 1800, units: :metric, rounded: 180 },
+  child: Height { millimeters: 1200, units: :metric, rounded: 120 },
 }
 
 test "the path that's drawn is as long as the distance that's written" {
@@ -28,7 +28,7 @@ test "the path that's drawn is as long as the distance that's written" {
 }
 
 test "the diagram answers in the parent's units" {
-  tall = Couple { ..couple, parent: Height { millimeters: 1829, units: :imperial } }
+  tall = Couple { ..couple, parent: Height { millimeters: 1829, units: :imperial, rounded: 72 } }
   expect draw(tall, :six).text().contains(">Carried 3 ft 0 in<")
 }
 

@@ -5,7 +5,13 @@ pub type Millimeters = Int where 300 <= it <= 3000
 
 // A height remembers its units, so that the cards can answer in the same ones.
 pub type Units = metric | imperial
-pub data Height { millimeters: Millimeters, units: Units, remainder: Remainder = 0 }
+
+pub data Height {
+  millimeters: Millimeters,
+  units: Units,
+  rounded: Int,  // To the nearest centimeter or inch, as it's printed.
+  remainder: Remainder = 0,
+}
 
 // What was lost in rounding to millimeters, in nanometers. Comparing two heights needs it.
 pub type Remainder = Int where -500_000 <= it <= 500_000
@@ -47,12 +53,21 @@ fn Spelling.measure(self) -> (Millimeters, Remainder)? {
   (millimeters, lost.round().to_int() else panic("a height is finite"))
 }
 
+// The nearest centimeter or inch, with a half going up. This goes by the digits, since any length
+// that's measured from them has been rounded already.
+fn Spelling.round(self) -> Int? {
+  (whole, fraction) = @number.cut('.')
+  places = if @unit == :meters { 3 } else { 1 }
+  tenths = try "{whole}{(fraction else "").pad_end(places, '0')[..places]}".parse_digits(10)
+  12 * try (@feet else "0").parse_digits(10) + (tenths + 5) / 10
+}
+
 // Reads a height such as 180, 180cm, 1.8m, 71in, 5ft11 or 5'11".
 pub fn parse(text: Str) -> Height? {
   if has_decimal_feet(text) { return none }
   spelling = spell_out(text)
   (millimeters, remainder) = try spelling.measure()
-  Height { millimeters, units: spelling.unit.units, remainder }
+  Height { millimeters, units: spelling.unit.units, rounded: try spelling.round(), remainder }
 }
 
 // Such feet aren't read, since 5.11ft is as likely to mean 5 ft 11 in.
@@ -90,19 +105,21 @@ fn read_number(text: Str) -> F64? {
   if text.bytes.all(byte => byte.is_digit() or byte == '.') { text.to_float() } else { none }
 }
 
-// Writes a length to the nearest centimeter or inch.
-pub fn Units.describe(self, millimeters: F64) -> Text {
+// Writes a whole number of centimeters or inches.
+fn Units.write(self, count: Int) -> Text {
   match self {
-    :metric => "{(millimeters / 10.0).round()} cm"
-    :imperial => {
-      inches = (millimeters / inch).round()
-      feet = (inches / 12.0).floor()
-      if feet == 0.0 { "{inches} in" } else { "{feet} ft {inches - feet * 12.0} in" }
-    }
+    :metric => "{count} cm"
+    :imperial => if count < 12 { "{count} in" } else { "{count / 12} ft {count % 12} in" }
   }
 }
 
-pub fn Height.describe(self) -> Text { @units.describe(F64(@millimeters)) }
+// Writes a distance to the nearest centimeter or inch.
+pub fn Units.describe(self, millimeters: F64) -> Text {
+  unit = if self == :metric { 10.0 } else { inch }
+  @write((millimeters / unit).round().to_int() else panic("a distance is finite"))
+}
+
+pub fn Height.describe(self) -> Text { @units.write(@rounded) }
 
 // How much taller this is, in whole centimeters or inches of its own, or none if that's zero.
 pub fn Height.describe_growth(self, since: Height) -> Text? {
@@ -110,5 +127,5 @@ pub fn Height.describe_growth(self, since: Height) -> Text? {
 
   unit = if @units == :metric { 10_000_000 } else { 25_400_000 }
   count = (@nanometers() - since.nanometers() + unit / 2) / unit
-  if count == 0 { none } else { @units.describe(F64(count * unit) / F64(nanometers_per_mm)) }
+  if count == 0 { none } else { @units.write(count) }
 }

@@ -1,13 +1,15 @@
 test "reads metric heights" {
   expect parse(each("180", "180cm", "180 CM", "1.8m"))
-    == Height { millimeters: 1800, units: :metric }
-  expect parse("180.04") == Height { millimeters: 1800, units: :metric, remainder: 400_000 }
+    == Height { millimeters: 1800, units: :metric, rounded: 180 }
+  expect parse("180.04")
+    == Height { millimeters: 1800, units: :metric, rounded: 180, remainder: 400_000 }
 }
 
 test "reads feet and inches" {
   expect parse(each("71in", "71\"", "5ft11", "5ft 11in", "5'11", "5'11\""))
-    == Height { millimeters: 1803, units: :imperial, remainder: 400_000 }
-  expect parse("6ft") == Height { millimeters: 1829, units: :imperial, remainder: -200_000 }
+    == Height { millimeters: 1803, units: :imperial, rounded: 71, remainder: 400_000 }
+  expect parse("6ft")
+    == Height { millimeters: 1829, units: :imperial, rounded: 72, remainder: -200_000 }
 }
 
 test "refuses what isn't a person's height" {

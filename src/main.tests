@@ -779,8 +779,8 @@ test "half an inch rounds up, on the door and by the diagram" with scenarios {
     typed = "6ft 3ft5.5 --age 5 --earlier 4:3ft4.5 --card 6"
     one = reader.read_card(print_and_save(typed, "half.svg"))
     expect door_of(one).map(mark => mark.0) == ["4 · 3 ft 5 in", "5 · 3 ft 6 in"]
-    expect diagram_of(one).last_items(2)
-      == ["Papa 6 ft 0 in · his partner 3 ft 6 in", "Age 5 · 1 in taller than at 4"]
+    expect diagram_of(one).has("Papa 6 ft 0 in · his partner 3 ft 6 in")
+    expect diagram_of(one).last() == "Age 5 · 1 in taller than at 4"
   })
 }
 

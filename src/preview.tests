@@ -1,5 +1,5 @@
 import ./folding { Hinge }
-import ./height { Couple, Height }
+import ./height { Couple }
 import ./titles
 
 test "every face is drawn" { expect Face.all.all(face => back_to_front.has(face)) }
@@ -18,8 +18,8 @@ test "an upright face comes forward, and a flat one is lifted" {
 }
 
 test "each face is carried to its own place" {
-  [parent, child] = [1800, 1050].map(millimeters => Height { millimeters, units: :metric })
-    else panic("two heights")
+  [parent, child] =
+    ["180", "105"].filter_map(typed => height.parse(typed))[..] else panic("two heights")
   one = card.new(Couple { parent, child }, :one, titles.compose("")[0])
   svg = gallery([one])
   for face in Face.all {

@@ -10,12 +10,16 @@ import ../test/printer { Bounds, Point }
 import ../test/reader { Fault }
 import ../test/workbench
 
-fn card_for(parent: Millimeters, child: Millimeters, beat: Beat) -> Card {
-  couple = Couple {
-    parent: Height { millimeters: parent, units: :metric },
-    child: Height { millimeters: child, units: :metric },
-  }
+fn metric(millimeters: Millimeters) -> Height {
+  height.parse("{F64(millimeters) / 10.0}cm") else panic("a height")
+}
 
+fn imperial(millimeters: Millimeters) -> Height {
+  height.parse("{F64(millimeters) / 25.4}in") else panic("a height")
+}
+
+fn card_for(parent: Millimeters, child: Millimeters, beat: Beat) -> Card {
+  couple = Couple { parent: metric(parent), child: metric(child) }
   card.new(couple, beat, titles.compose("May I have this dance?")[Int(beat)])
 }
 
@@ -186,14 +190,10 @@ test "black is for cuts and folds alone, and everything else is a gray that's we
 fn birthday_card(parent: Millimeters, heights: [Millimeters], beat: Beat) -> Card {
   history = List.filled_by(heights.size, i => Birthday {
     age: 100 - heights.size + i,
-    height: Height { millimeters: heights[i], units: :imperial },
+    height: imperial(heights[i]),
   })
 
-  couple = Couple {
-    parent: Height { millimeters: parent, units: :metric },
-    child: history[history.size - 1].height,
-  }
-
+  couple = Couple { parent: metric(parent), child: history[history.size - 1].height }
   card.new(couple, beat, titles.compose("")[Int(beat)], history)
 }
 
