@@ -793,3 +793,13 @@ test "every height on a card is rounded just once" with scenarios {
     expect diagram_of(one).has("Papa 179 cm · his partner 104 cm")
   })
 }
+
+test "a refused envelope names a size that works" with scenarios {
+  set_time_limit(120s)
+  (typed, advice) = each(
+    ("123 --envelope 229x162", "a fold, so give --envelope 171x149 instead"),
+    ("102 --card 5 --envelope 324x229", "a fold, so give --envelope 182x158 instead"),
+    ("105 --age 5 --envelope 162x114", "to read, so you need a larger envelope, such as 149x130"),
+  )
+  with_tool(() => { expect is_refusal(run_command("180 {typed}"), advice) })
+}
