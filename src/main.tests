@@ -803,3 +803,30 @@ test "a refused envelope names a size that works" with scenarios {
   )
   with_tool(() => { expect is_refusal(run_command("180 {typed}"), advice) })
 }
+
+test "whatever the reason, the size that a refusal names is accepted for all six cards"
+    with scenarios {
+  set_time_limit(120s)
+  (request, size, only, needs_larger) = each(
+    ("180 105", "80x80", "--card 5", true),
+    ("114 180", "115x100", "--card 6", true),
+    ("180 105 --age 5", "110x220", "--preview", true),
+    ("180 147", "146x127", "--card 3", true),
+    ("180 106", "400x400", "", false),
+    ("180 123 --age 6 --earlier 4:101 --growing", "324x229", "--card 1", false),
+  )
+  with_tool(() => {
+    refusal = run_command("{request} --envelope {size} {only}")
+    expect is_refusal(refusal, "envelope")
+    [named] = refusal.stderr.words().filter(word => envelope.parse(word) is not none)[..]
+      else panic("it names one size")
+    accepted = run_command("{request} --envelope {named}")
+    expect accepted.exit_code == 0 and accepted.stdout.count("class=\"card\"") == 6
+
+    // Unless I'm told that I need a larger envelope, the cards go into the one that I have.
+    [mine, other] =
+      [size, named].filter_map(typed => envelope.parse(typed))[..] else panic("two envelopes")
+    expect refusal.stderr.contains("larger") == needs_larger
+    expect (other.percent() > mine.percent()) == needs_larger
+  })
+}
