@@ -4,10 +4,6 @@
 - **Does a stray birthday have to fit the others to be refused?** After an `--earlier`, we refuse any
   argument that reads as an age and a height, even one that's too old or too tall to be given with
   these, such as "7:30" for a child of 5. Otherwise a mistyped birthday would be printed as a title.
-- **Should a card be redrawn for an envelope that plain scaling can't suit?** Rules 5, 8 and 9 are in
-  real millimeters, so we refuse an envelope, even one from 80 to 400, if a card would break one of
-  them at its percentage. That includes C6 with birthdays, and C5 for a few pairs of heights.
-  README.md has the sizes. Larger labels or a trimmed hem would mend some, but change the proportions.
 
 ## Rules that must always hold
 Their millimeters are those of the printed card, whatever its percentage.
@@ -33,6 +29,7 @@ Their millimeters are those of the printed card, whatever its percentage.
 11. A card that's made for my envelope goes into it when shut, with at least 3 mm to spare each way.
 12. Every height on a card is the one that I typed, to the nearest centimeter or inch. It's rounded
     just once, and a half goes up.
+13. A size that a refusal names is accepted when I give it instead, for all six cards.
 
 ## Other rules
 Lengths on a card are given at 100%.
@@ -59,6 +56,9 @@ Lengths on a card are given at 100%.
 - Her heights are compared exactly as typed. So 162.6 at one birthday and 5ft4, which is 162.56 cm, at
   the next is refused.
 - `--age` itself is refused if it's given twice.
+- A card is never redrawn to suit an envelope. If plain scaling would break rule 5, 6, 8 or 9, the
+  envelope is refused.
+- A malformed envelope's refusal shows 229x162 only as an example of the form, so rule 13 isn't about it.
 - An envelope is just digits and a small `x`, with no spaces or units. If it's given twice, the last
   one counts.
 - A no-break space at either end of a word is dropped.

@@ -73,8 +73,12 @@ An envelope is refused, even for a preview, if its percentage would spoil a card
   to 85% for C6 (162x114) or 82% for DL (220x110). None can go below 75%, where the lines get faint.
 - **Labels too small.** The door frame's need 2.5 mm type. So birthdays need 97%, or 149x130.
 - **A cut alongside a fold.** This happens to a few pairs of heights below 96% or above 112%. For C5
-  (229x162) it's 5 pairs of sizes out of 241, such as 180 and 123. You can give a smaller envelope than
-  the one you have, such as 171x149 for 112%.
+  (229x162) it's 5 pairs of sizes out of 241, such as 180 and 123.
+
+After the reason, the refusal names a size that works for all six cards, even if you gave `--card`. It's
+the smallest envelope for the largest percentage below yours that suits them, such as 171x149 for 112%,
+so the cards still go into the one that you have. If there's none, it says that you need a larger
+envelope, and names the size for the smallest percentage above yours that suits them.
 
 If you print one card at a time, try your envelope without `--card` first, to check all six.
 

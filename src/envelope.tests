@@ -24,3 +24,13 @@ test "whichever side is tighter sets the percentage, in either order" {
   typed = each("{first}x{second}", "{second}x{first}")
   expect parse(typed)?.describe_cards() == "drawn at {words} mm"
 }
+
+test "the smallest envelope for a percentage reads back as it's named" {
+  (percent, named) = each((51, "80x80"), (97, "149x130"), (112, "171x149"), (264, "399x347"))
+  expect smallest_for(percent).describe() == named and parse(named)?.percent() == percent
+}
+
+test "a substitute is below the refused percentage if it can be, however near one above is" {
+  (refused, substitute) = each((122, 112), (112, 51), (51, 112), (264, 123))
+  expect find_substitute(refused, percent => percent is 51 | 112 | 123) == substitute
+}

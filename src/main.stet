@@ -164,12 +164,46 @@ fn read_envelope(typed: Str) -> Envelope {
   )
 }
 
-fn check_cards_for(wanted: Envelope, cards: [Card]) {
+fn make_cards(
+  beats: [Beat],
+  today: Couple,
+  captions: [titles.Title],
+  history: [Birthday],
+  is_growing: Bool,
+) -> List<Card> {
+  beats.map(beat => {
+    so_far = if is_growing {
+      history[..birthdays.shown_on(beat, history.size) + 1]
+    } else {
+      history[..]
+    }
+
+    couple = Couple { ..today, child: so_far.last()?.height else today.child }
+    card.new(couple, beat, captions[Int(beat)], so_far)
+  })
+}
+
+// Why these cards can't be drawn for an envelope, or none if they can.
+fn find_objection(size: Envelope, cards: [Card]) -> Text? {
   for one in cards {
-    flaw = one.find_flaw_at(wanted.scale()) else continue
-    fail Failure.bad_request(
-      "this envelope needs the cards at {wanted.percent()}%, but then on card {one.beat.number()} {flaw.message}"
-    )
+    flaw = one.find_flaw_at(size.scale()) else continue
+    return "this envelope needs the cards at {size.percent()}%, but then on card {one.beat.number()} {flaw.message}"
+  }
+
+  none
+}
+
+// What to give in place of an envelope that's refused.
+fn advise(refused: Envelope, all_six: [Card]) -> Text {
+  percent = envelope.find_substitute(
+    refused.percent(),
+    tried => find_objection(envelope.smallest_for(tried), all_six) is none,
+  ) else panic("test/every_size.sh shows that 100% suits every card")
+  size = envelope.smallest_for(percent).describe()
+  if percent < refused.percent() {
+    "give --envelope {size} instead, for cards at {percent}% that still go in"
+  } else {
+    "you need a larger envelope, such as {size} for cards at {percent}%"
   }
 }
 
@@ -189,18 +223,13 @@ fn run(options: Options) {
   captions = titles.compose(words) catch problem { fail Failure.bad_request(problem.message) }
 
   beats = Beat.all.filter(beat => options.card is none or options.card == beat.number())
-  cards = beats.map(beat => {
-    so_far = if options.growing {
-      history[..birthdays.shown_on(beat, history.size) + 1]
-    } else {
-      history[..]
-    }
+  couple = Couple { parent, child }
+  cards = make_cards(beats, couple, captions, history, options.growing)
+  if wanted is some(given) and find_objection(given, cards) is some(reason) {
+    all_six = make_cards(Beat.all, couple, captions, history, options.growing)
+    fail Failure.bad_request("{reason}, so {advise(given, all_six)}")
+  }
 
-    couple = Couple { parent, child: so_far.last()?.height else child }
-    card.new(couple, beat, captions[Int(beat)], so_far)
-  })
-
-  if wanted is some(given) { check_cards_for(given, cards) }
   scale = wanted?.scale() else 1.0
   svg = if options.preview { preview.gallery(cards) } else { reel.strip(cards, scale) }
   io.save_or_print(options.out?.path(), add => add(svg)) catch e { fail Failure.not_written("{e}") }
