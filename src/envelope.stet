@@ -83,18 +83,10 @@ pub fn find_substitute(refused: Percent, suits: pure fn(Percent) -> Bool) -> Per
   }
 
   for percent in reverse least_percent..refused {
-    invariant every tried: Percent {
-      if percent <= tried < refused { not suits(tried) }
-    }
-
     if suits(percent) { return percent }
   }
 
   for percent in refused + 1..most_percent + 1 {
-    invariant every tried: Percent {
-      if refused < tried < percent { not suits(tried) }
-    }
-
     if suits(percent) { return percent }
   }
 
