@@ -58,7 +58,7 @@ Lengths on a card are given at 100%.
 - `--age` itself is refused if it's given twice.
 - A card is never redrawn to suit an envelope. If plain scaling would break rule 5, 6, 8 or 9, the
   envelope is refused.
-- A malformed envelope's refusal shows 229x162 only as an example of the form, so rule 13 isn't about it.
+- Rule 13 isn't about the 229x162 in a malformed envelope's refusal, which only shows the form.
 - An envelope is just digits and a small `x`, with no spaces or units. If it's given twice, the last
   one counts.
 - A no-break space at either end of a word is dropped.

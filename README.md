@@ -130,6 +130,10 @@ envelope, and drawing the right numbers and words on the right card.
 - **The envelope.** At the percentage that's picked, a card that was 150 by 130 mm goes in with 3 real
   millimeters to spare each way, and it wouldn't at any larger percentage. That the printed card has
   that size when it's shut is only tested.
+- **Another size.** The percentage that's offered for a refused envelope is the largest below it that
+  passes the checks on the cards, or failing that the smallest above. Its envelope is the smallest that
+  gives that percentage, long side first. That the checks get all six cards, and that the size in the
+  message is then accepted, are only tested.
 
 **Checked on every run,** before anything is written. First the card is inspected on a 0.2 mm grid:
 - It's one piece, every face has all its hinges, and both her feet are hinged to the top of his shoes.
@@ -165,6 +169,8 @@ print a card, read its lines by their ink and its key, and then cut, fold and me
 `stet test` does that for a sample of cards, and `stet run slow/every_card.stet` for all 1,446, in a few
 minutes, at 100%. `stet run slow/every_scale.stet` cuts out each of them, without folding it, at the
 smallest and the largest percentage that it's allowed.
+
+Refusing stray arguments and unclear units is only tested too, and so is rounding the printed heights.
 
 The top of her head is measured in her drawing, at every size. For a few requests, the tests
 also read the whole strip, the titles and the diagram. The model printer has no letter shapes, so a
