@@ -2,23 +2,14 @@
 import codec
 import shlex
 import server/scenarios { CommandResult, read_file, run_command }
+import ./command/helpers {
+  diagram_of, door_of, print_and_save, refusal_of, scale_note, title_of, with_tool,
+}
 import ./xml_rules { is_well_formed }
-import ../test/door_reader
 import ../test/maker
-import ../test/printer { Bounds }
+import ../test/printer
 import ../test/reader
 import ../test/workbench
-
-fn with_tool(scene: fn()) { scenarios.run(main, autostart: false, scene) }
-
-// Expects a request to save just what it prints. This returns the printed copy, since a thorough
-// run damages files, and the model printer panics at an SVG that it doesn't know.
-fn print_and_save(typed: Str, name: Str, stderr: Str = "") -> Text {
-  printed = run_command(typed).stdout
-  expect run_command("{typed} -o {name}") == CommandResult { stderr }
-  expect read_file(name) == printed
-  printed
-}
 
 test "prints six cards as one SVG, or saves them" with scenarios {
   with_tool(() => {
@@ -30,16 +21,6 @@ test "prints six cards as one SVG, or saves them" with scenarios {
     expect read_file("cards.svg") == printed.stdout
   })
 }
-
-// The lines that can be read in an area of a card, from the top down.
-fn words_in(one: reader.Card, left: F64, top: F64, right: F64, bottom: F64) -> List<Text> {
-  area = Bounds { left: one.frame.left + left, top, right: one.frame.left + right, bottom }
-  one.page.around(area).labels.sorted_by(label => label.anchor.y).map(label => label.words)
-}
-
-fn title_of(one: reader.Card) -> List<Text> { words_in(one, 20.0, 186.0, 130.0, 217.0) }
-
-fn diagram_of(one: reader.Card) -> List<Text> { words_in(one, 4.0, 224.0, 112.0, 253.0) }
 
 test "the first height is his and the second is hers, in paper and in print" with scenarios {
   set_time_limit(120s)
@@ -101,9 +82,8 @@ test "a card that's full of words shows them all, inside its border" with scenar
 
 test "says when a dancer isn't to scale" with scenarios {
   with_tool(() => {
-    expect run_command("{each("200 50", "50 200")} -o cards.svg") == CommandResult {
-      stderr: "papas-shoes: to be big enough to cut, the shorter dancer is drawn at a third of the taller\n",
-    }
+    expect run_command("{each("200 50", "50 200")} -o cards.svg")
+      == CommandResult { stderr: scale_note }
   })
 }
 
@@ -132,10 +112,7 @@ test "half a height isn't taken for a title" with scenarios {
     "180 105 cm",
     "6ft 3.5 ft",
   )
-  with_tool(() => {
-    result = run_command(typed)
-    expect result.exit_code == 2 and result.stdout == "" and result.stderr.contains("quotes")
-  })
+  with_tool(() => { expect refusal_of(typed).contains("quotes") })
 }
 
 test "the message shows both halves" with scenarios {
@@ -168,9 +145,8 @@ test "wherever a child's height is parted into arguments, it's refused and nothi
   (first, rest) = (parts[..cut].join(each("", " ")), parts[cut..].join(each("", " ")))
   typed = "{shlex.quote(first)} {rest.words().map(part => shlex.quote(part)).join(" ")}"
   with_tool(() => {
-    result = run_command("6ft {typed} {each("", "Happy birthday")} --card 1 -o card.svg")
-    expect result.exit_code == 2 and read_file("card.svg") is none
-    expect result.stderr.contains("quotes") and result.stderr.contains("\"{first}\"")
+    said = refusal_of("6ft {typed} {each("", "Happy birthday")} --card 1 -o card.svg")
+    expect said.contains("quotes") and said.contains("\"{first}\"")
   })
 }
 
@@ -214,21 +190,14 @@ test "the words are printed as they were typed, and can't add markup" with scena
 
 test "a name in Latin-1 is refused, and not printed as rubbish" with scenarios {
   with_tool(() => {
-    result = run_command("180 105 {system.decode_file_name([0x5A, 0x6F, 0xEB])} -o cards.svg")
-    expect result.exit_code == 2 and result.stderr.contains("UTF-8")
-    expect result.stdout == "" and read_file("cards.svg") is none
+    name = system.decode_file_name([0x5A, 0x6F, 0xEB])
+    expect refusal_of("180 105 {name} -o cards.svg").contains("UTF-8")
   })
 }
 
-// Asks for the last card, with these bytes in the middle of its one word.
-fn run_with_bytes(bytes: [u8]) -> CommandResult {
-  run_command(
-    "180 105 / {shlex.quote(system.decode_file_name(concat(["a", bytes, "z"])))} --card 6"
-  )
-}
-
-fn is_refusal(result: CommandResult, why: Str) -> Bool {
-  result.exit_code == 2 and result.stdout == "" and result.stderr.contains(why)
+// A request for the last card, with these bytes in the middle of its one word.
+fn request_with(bytes: [u8]) -> Text {
+  "180 105 / {shlex.quote(system.decode_file_name(concat(["a", bytes, "z"])))} --card 6"
 }
 
 test "any byte in a word is printed as it was typed, or I'm told why not" with scenarios {
@@ -238,14 +207,14 @@ test "any byte in a word is printed as it was typed, or I'm told why not" with s
   byte = u8(each(1..=255))
   if byte.is_letter() or byte.is_digit() { return }
   with_tool(() => {
-    result = run_with_bytes([byte])
+    typed = request_with([byte])
     if byte >= 0x80 {
-      expect is_refusal(result, "UTF-8")
+      expect refusal_of(typed).contains("UTF-8")
     } else if byte is 1..=8 | 14..=31 {
-      expect is_refusal(result, "can't be printed")
+      expect refusal_of(typed).contains("can't be printed")
     } else {
       shown = if byte is 9..=13 { ' ' } else { Char(byte) }
-      expect title_of(reader.read_card(result.stdout)) == ["a{shown}z"]
+      expect title_of(reader.read_card(run_command(typed).stdout)) == ["a{shown}z"]
     }
   })
 }
@@ -255,15 +224,16 @@ test "so is a longer sequence, even one that looks like an escaped byte" with sc
   with_tool(() => {
     // Cut short, too long, half of a surrogate pair and beyond Unicode.
     for bytes in ["e282", "c0af", "eda080", "f4908080"].filter_map(hex => codec.from_hex(hex)) {
-      expect is_refusal(run_with_bytes(bytes), "UTF-8")
+      expect refusal_of(request_with(bytes)).contains("UTF-8")
     }
 
     for letter in ["\u{fffe}", "\u{ffff}"] {
-      expect is_refusal(run_with_bytes(letter), "can't be printed")
+      expect refusal_of(request_with(letter)).contains("can't be printed")
     }
 
     for letter in ["ë", "舞", "💃", "\u{e000}", "\u{fffd}", "\u{10feeb}"] {
-      expect title_of(reader.read_card(run_with_bytes(letter).stdout)) == ["a{letter}z"]
+      printed = run_command(request_with(letter)).stdout
+      expect title_of(reader.read_card(printed)) == ["a{letter}z"]
     }
   })
 }
@@ -348,8 +318,7 @@ test "birthdays that can't be right are refused by name, and nothing is saved" w
     ("--age 19 {List.filled_by(19, age => "--earlier {age}:98").join(" ")}", "at most 18"),
   )
   with_tool(() => {
-    expect is_refusal(run_command("180 105 {typed} -o cards.svg"), why)
-    expect read_file("cards.svg") is none
+    expect refusal_of("180 105 {typed} -o cards.svg").contains(why)
   })
 }
 
@@ -362,10 +331,7 @@ test "an earlier height that the very next argument would complete is refused" w
     "--age 5 --earlier 4:98 cm 180 105",
     "180 --earlier 4:0.98 m 105 --age 5",
   )
-  with_tool(() => {
-    expect is_refusal(run_command("{typed} -o cards.svg"), "quotes")
-    expect read_file("cards.svg") is none
-  })
+  with_tool(() => { expect refusal_of("{typed} -o cards.svg").contains("quotes") })
 }
 
 test "any other argument after an earlier height is left alone" with scenarios {
@@ -381,10 +347,6 @@ test "any other argument after an earlier height is left alone" with scenarios {
   with_tool(() => {
     expect title_of(reader.read_card(run_command("--card 6 {typed}").stdout)) == [title]
   })
-}
-
-fn door_of(one: reader.Card) -> List<(Text, F64)> {
-  door_reader.read(one).map(reading => (reading.words, reading.height))
 }
 
 test "the door frame has a mark for each birthday, in proportion to her heights" with scenarios {
@@ -425,9 +387,6 @@ test "the preview shows the door frame and her age, and a plain card has neither
 }
 
 const growing = "180 112 --age 6 --earlier 2:84 --earlier 0:50 --earlier 4:98 --growing"
-
-const scale_note =
-  "papas-shoes: to be big enough to cut, the shorter dancer is drawn at a third of the taller\n"
 
 test "she grows from card to card, with no marks from later birthdays" with scenarios {
   set_time_limit(120s)
@@ -484,7 +443,7 @@ test "the note about scale comes once, and only for a card that's written" with 
 
 test "her heights are compared exactly as they were typed" with scenarios {
   with_tool(() => {
-    expect is_refusal(run_command("180 5ft4 --age 17 --earlier 16:162.6"), "taller")
+    expect refusal_of("180 5ft4 --age 17 --earlier 16:162.6").contains("taller")
   })
 }
 
@@ -526,12 +485,13 @@ test "a printed card goes into any envelope that's accepted, and is the size tha
   set_time_limit(120s)
   (long, short) = (max(first, second), min(first, second))
   with_tool(() => {
-    result = run_command("180 105 --card 5 --envelope {first}x{second}")
+    typed = "180 105 --card 5 --envelope {first}x{second}"
 
     // This card can be cut at 77%, which is 115.5 by 100.1 mm.
     if long < 119 or short < 104 {
-      expect is_refusal(result, "too thin")
+      expect refusal_of(typed).contains("too thin")
     } else {
+      result = run_command(typed)
       (across, down) = shut_size(reader.read_card(result.stdout))
       expect across + 3.0 <= F64(long) and down + 3.0 <= F64(short)
       expect result.stderr.ends_with("a shut card is {across} by {down} mm\n")
@@ -588,9 +548,8 @@ test "an envelope that can't be used is refused with the reason, and nothing is 
     ("123 --envelope 229x162", "at 122%, but then on card 2 a cut would run alongside a fold"),
   )
   with_tool(() => {
-    result = run_command("180 {typed} -o cards.svg")
-    expect is_refusal(result, why) and result.stderr.contains("envelope")
-    expect read_file("cards.svg") is none and not result.stderr.contains("drawn at")
+    said = refusal_of("180 {typed} -o cards.svg")
+    expect said.contains(why) and said.contains("envelope") and not said.contains("drawn at")
   })
 }
 
@@ -607,7 +566,7 @@ test "a stray part of an argument isn't taken for a title" with scenarios {
     ("180 105 --age 5 --earlier 4:98 3:90", "its own --earlier"),
     ("180 105 --envelope 229x162 mm", "envelope"),
   )
-  with_tool(() => { expect is_refusal(run_command(typed), why) })
+  with_tool(() => { expect refusal_of(typed).contains(why) })
 }
 
 // The ways to give an option its value, with what's typed next, at the start of a request or later.
@@ -626,8 +585,7 @@ test "nobody's meter is parted from their centimeters, wherever it's typed" with
   }
 
   with_tool(() => {
-    expect is_refusal(run_command("-o cards.svg {typed}"), "in centimeters")
-    expect read_file("cards.svg") is none
+    expect refusal_of("-o cards.svg {typed}").contains("in centimeters")
   })
 }
 
@@ -635,8 +593,7 @@ test "no birthday is lost for want of its own --earlier" with scenarios {
   another = each("3:90", "0:50cm", "3:0.9m", "3:3ft", "'3:2 ft 11 in'", "5:105", "3:90 2:80")
   typed = each_way_to_give("--earlier", "4:98", another, "180 105 --age 5 --earlier 1:75")
   with_tool(() => {
-    expect is_refusal(run_command("{typed} -o cards.svg"), "its own --earlier")
-    expect read_file("cards.svg") is none
+    expect refusal_of("{typed} -o cards.svg").contains("its own --earlier")
   })
 }
 
@@ -644,8 +601,7 @@ test "an envelope's unit is never a title" with scenarios {
   rest = each("180 105", "180 105 --envelope 165x165")
   typed = each_way_to_give("--envelope", "229x162", each("mm", "MM"), rest)
   with_tool(() => {
-    expect is_refusal(run_command("{typed} -o cards.svg"), "envelope")
-    expect read_file("cards.svg") is none
+    expect refusal_of("{typed} -o cards.svg").contains("envelope")
   })
 }
 
@@ -691,7 +647,7 @@ test "a height isn't read in a unit that I didn't mean" with scenarios {
     ("5.11ft 105", "inches"),
     ("5.5ft6 105", "inches"),
   )
-  with_tool(() => { expect is_refusal(run_command(typed), why) })
+  with_tool(() => { expect refusal_of(typed).contains(why) })
 }
 
 type Tenths = Int where 10 <= it <= 1180
@@ -708,8 +664,7 @@ test "a bare number that could be her height in inches is never drawn in centime
   beside = each("{decimal(tall)}in", "{tall / 120}ft{decimal(tall % 120)}")
   typed = each("{beside} {bare}", "180 {beside} --age 5 --earlier 3:30cm --earlier 4:{bare}")
   with_tool(() => {
-    expect is_refusal(run_command("{typed} -o cards.svg"), "its unit")
-    expect read_file("cards.svg") is none
+    expect refusal_of("{typed} -o cards.svg").contains("its unit")
   })
 }
 
@@ -735,15 +690,13 @@ test "feet are whole, in anybody's height" with scenarios {
   tall = shlex.quote("{feet}{each("ft", " FT", "'", "ft6", "ft 5.5 in", "'6\"")}")
   typed = each("{tall} 105", "180 {tall}", "180 170 --age 17 --earlier 4:{tall}")
   with_tool(() => {
-    expect is_refusal(run_command("{typed} -o cards.svg"), "whole feet and inches")
-    expect read_file("cards.svg") is none
+    expect refusal_of("{typed} -o cards.svg").contains("whole feet and inches")
   })
 }
 
 test "my signature isn't lost to a bare --" with scenarios {
   with_tool(() => {
-    expect is_refusal(run_command("180 105 I love you -- Papa --card 6 -o x.svg"), "quotes")
-    expect read_file("x.svg") is none
+    expect refusal_of("180 105 I love you -- Papa --card 6 -o x.svg").contains("quotes")
   })
 }
 
@@ -754,10 +707,10 @@ test "wherever a bare -- is, it only ends the options, or I'm told to use quotes
   at = each(0..=typed.size)
   request = "--card 6 {typed[..at].join(" ")} {each("--", "--age 5 --")} {typed[at..].join(" ")}"
   with_tool(() => {
-    result = run_command(request)
     if typed[..at].has(word) {
-      expect is_refusal(result, "quotes round all the words")
+      expect refusal_of(request).contains("quotes round all the words")
     } else {
+      result = run_command(request)
       expect result.exit_code == 0 and result.stdout.contains(">Papa</text>")
     }
   })
@@ -801,7 +754,7 @@ test "a refused envelope names a size that works" with scenarios {
     ("102 --card 5 --envelope 324x229", "a fold, so give --envelope 182x158 instead"),
     ("105 --age 5 --envelope 162x114", "to read, so you need a larger envelope, such as 149x130"),
   )
-  with_tool(() => { expect is_refusal(run_command("180 {typed}"), advice) })
+  with_tool(() => { expect refusal_of("180 {typed}").contains(advice) })
 }
 
 test "whatever the reason, the size that a refusal names is accepted for all six cards"
@@ -816,9 +769,9 @@ test "whatever the reason, the size that a refusal names is accepted for all six
     ("180 123 --age 6 --earlier 4:101 --growing", "324x229", "--card 1", false),
   )
   with_tool(() => {
-    refusal = run_command("{request} --envelope {size} {only}")
-    expect is_refusal(refusal, "envelope")
-    [named] = refusal.stderr.words().filter(word => envelope.parse(word) is not none)[..]
+    said = refusal_of("{request} --envelope {size} {only}")
+    expect said.contains("envelope")
+    [named] = said.words().filter(word => envelope.parse(word) is not none)[..]
       else panic("it names one size")
     accepted = run_command("{request} --envelope {named}")
     expect accepted.exit_code == 0 and accepted.stdout.count("class=\"card\"") == 6
@@ -826,7 +779,7 @@ test "whatever the reason, the size that a refusal names is accepted for all six
     // Unless I'm told that I need a larger envelope, the cards go into the one that I have.
     [mine, other] =
       [size, named].filter_map(typed => envelope.parse(typed))[..] else panic("two envelopes")
-    expect refusal.stderr.contains("larger") == needs_larger
+    expect said.contains("larger") == needs_larger
     expect (other.percent() > mine.percent()) == needs_larger
   })
 }
