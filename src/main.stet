@@ -45,7 +45,7 @@ Options is cli.Cli {
   out as "-o --out"
 }
 
-const options_with_values: List<Text> = [
+pub const options_with_values: List<Text> = [
   "--age", "--earlier", "--card", "--envelope", "-o", "--out",
 ]
 
