@@ -65,6 +65,15 @@ test "one card keeps its own words, and fits on A4 and on Letter" with scenarios
   })
 }
 
+test "the last --card counts, and a slash puts all the words on it" with scenarios {
+  with_tool(() => {
+    svg = print_and_save("180 105 '/ Happy birthday, Ada' --card 2 --card 6", "last.svg")
+    one = reader.read_card(svg)
+    expect title_of(one).join(" ") == "Happy birthday, Ada"
+    expect diagram_of(one).first() == "6 · right foot closes"
+  })
+}
+
 test "a browser prints one card on one sheet of Letter" with scenarios {
   with_tool(() => {
     expect printer.print(run_command("180 105 --card 2").stdout).fits_on(printer.letter)

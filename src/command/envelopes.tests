@@ -113,8 +113,10 @@ test "an envelope that can't be used is refused with the reason, and nothing is 
 
 test "only a card that's written can rule out an envelope" with scenarios {
   with_tool(() => {
-    expect run_command("180 123 --envelope 229x162 --card 1 -o card.svg")
-      == CommandResult { stderr: c5_note }
+    svg = print_and_save("180 123 --envelope 229x162 --card 1", "first.svg", c5_note)
+    one = reader.read_card(svg)
+    expect one.page.size == printer.at(195.2, 329.4)
+    expect one.page.labels.any(label => label.words == "1 · left foot forward")
   })
 }
 

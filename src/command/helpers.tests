@@ -34,7 +34,7 @@ pub fn title_of(one: reader.Card) -> List<Text> { words_in(one, 20.0, 186.0, 130
 
 pub fn diagram_of(one: reader.Card) -> List<Text> { words_in(one, 4.0, 224.0, 112.0, 253.0) }
 
-// The lines that can be read in an area of a card, from the top down.
+// The lines that can be read in an area of a card at 100%, from the top down.
 fn words_in(one: reader.Card, left: F64, top: F64, right: F64, bottom: F64) -> List<Text> {
   area = Bounds { left: one.frame.left + left, top, right: one.frame.left + right, bottom }
   one.page.around(area).labels.sorted_by(label => label.anchor.y).map(label => label.words)

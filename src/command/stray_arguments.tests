@@ -107,6 +107,7 @@ test "a stray part of an argument isn't taken for a title" with scenarios {
   (typed, why) = each(
     ("180 1m 20", "centimeters"),
     ("180 105 --age 5 --earlier 4:98 3:90", "its own --earlier"),
+    ("180 105 --age 5 --earlier 4:98 7:30", "its own --earlier"),
     ("180 105 --envelope 229x162 mm", "envelope"),
   )
   with_tool(() => { expect refusal_of(typed).contains(why) })
