@@ -18,10 +18,19 @@ pub fn Problem.message(self) -> Text {
   }
 }
 
+// The two sides of AGE:HEIGHT, which may not be an age or a height.
+pub data Parts { age: Str, height: Str }
+
+pub fn split(text: Str) -> Parts? {
+  (age, tall) = text.cut(':')
+  Parts { age, height: try tall }
+}
+
 // Reads a birthday such as 4:98 or 4:3ft2.
 pub fn parse(text: Str) -> Birthday? {
-  (age, some(tall)) = text.cut(':') else return none
-  Birthday { age: try Age.of(try age.parse_digits(10)), height: try height.parse(tall) }
+  parts = try split(text)
+  age = try Age.of(try parts.age.parse_digits(10))
+  Birthday { age, height: try height.parse(parts.height) }
 }
 
 // All her birthdays, youngest first, ending with today's.

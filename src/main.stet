@@ -8,6 +8,7 @@ import ./card { Card }
 import ./envelope { Envelope }
 import ./height { Couple, Height }
 import ./inspection
+import ./mistyping { Slip }
 import ./pattern
 import ./preview
 import ./reel
@@ -54,23 +55,11 @@ type CardNumber = Int where 1 <= it <= 6
 // Each case holds the message for the user.
 type Failure = bad_request(Text) | not_written(Text)
 
-// `beside` is a height whose units this one may have been meant to share.
-fn refuse_unclear_unit(typed: Str, beside: Height?) {
-  if height.has_decimal_feet(typed) {
-    fail Failure.bad_request(
-      "\"{typed}\" has a decimal point in its feet, so give whole feet and inches, as in 5ft11 or 3ft5.5"
-    )
-  }
-
-  if beside is some(other) and height.could_be_inches(typed, other) {
-    fail Failure.bad_request(
-      "\"{typed}\" could be in inches or centimeters, so give its unit, as in 38in or 98cm"
-    )
-  }
+fn refuse_any(slip: Slip?) {
+  if slip is some(found) { fail Failure.bad_request(found.message()) }
 }
 
-fn read_height(whose: Str, typed: Str, beside: Height? = none) -> Height {
-  refuse_unclear_unit(typed, beside)
+fn read_height(whose: Str, typed: Str) -> Height {
   height.parse(typed) else fail Failure.bad_request(
     "the {whose}'s height should be from 30 cm to 3 m, as in 180, 1.8m or 5ft11, but is \"{typed}\""
   )
@@ -82,80 +71,16 @@ fn read_words(words: [Text]) -> Text {
     else fail Failure.bad_request("the words aren't in UTF-8, so they'd be printed as rubbish")
 }
 
-fn read_birthday(typed: Str, today: Height) -> Birthday {
-  if typed.cut(':').1 is some(tall) { refuse_unclear_unit(tall, beside: today) }
+fn read_birthday(typed: Str) -> Birthday {
   birthdays.parse(typed) else fail Failure.bad_request(
     "an --earlier birthday should be an age from 0 to 99 and a height from 30 cm to 3 m, as in 4:98 or 4:3ft2, but is \"{typed}\""
   )
 }
 
 // Youngest first, ending with today's. Without --age there are none.
-fn read_birthdays(options: Options, child: Height) -> List<Birthday> {
-  if options.growing and options.earlier.is_empty() {
-    fail Failure.bad_request("--growing needs --earlier, for a birthday to grow from")
-  }
-
-  age = options.age else {
-    if options.earlier.is_empty() { return [] }
-    fail Failure.bad_request("--earlier needs --age, for how old she is now")
-  }
-
-  earlier = options.earlier.map(typed => read_birthday(typed, child))
-  birthdays.in_order(earlier, Birthday { age, height: child }) catch problem {
-    fail Failure.bad_request(problem.message())
-  }
-}
-
-fn refuse_halves(first: Str, second: Str) {
-  if height.is_in_halves(first, second) {
-    fail Failure.bad_request(
-      "\"{first}\" and \"{second}\" could be one height, so put quotes round the whole height or the whole title"
-    )
-  }
-}
-
-fn refuse_meter_and_rest(first: Str, second: Str) {
-  if height.is_meter_and_rest(first, second) {
-    fail Failure.bad_request(
-      "\"{first}\" and \"{second}\" could be one height, so give it in centimeters, as in 120 for 1 m 20"
-    )
-  }
-}
-
-// Refuses an argument that looks like the rest of the one before it.
-fn refuse_stray_parts(typed: [Text]) {
-  for earlier in arguments.uses_of("--earlier", typed) {
-    (some(tall), some(next)) = (earlier.value.cut(':').1, earlier.next) else continue
-    refuse_halves(tall, next)
-    refuse_meter_and_rest(tall, next)
-    if birthdays.parse(next) is not none {
-      fail Failure.bad_request(
-        "\"{next}\" could be another birthday, and each one needs its own --earlier"
-      )
-    }
-  }
-
-  for size in arguments.uses_of("--envelope", typed) {
-    next = size.next else continue
-    if envelope.parse(size.value) is not none and next.trim().equals_no_case_ascii("mm") {
-      fail Failure.bad_request(
-        "an envelope is always in millimeters, so leave out the \"{next}\" after it"
-      )
-    }
-  }
-
-  for tall in arguments.operands(options_with_values, typed).first_items(2) {
-    if tall.next is some(next) { refuse_meter_and_rest(tall.value, next) }
-  }
-}
-
-// A bare -- among the words is more likely to be a dash than the end of the options.
-fn refuse_lost_dash(words: [Text], typed: [Text]) {
-  if arguments.before_dashes(words, typed).any(word => not word.is_blank()) {
-    fail Failure.bad_request(
-      "a bare -- would end the options, and not be printed, so put quotes round all the words"
-    )
-  }
+fn put_in_order(earlier: [Birthday], age: Age?, child: Height) -> List<Birthday> {
+  today = Birthday { age: age else return [], height: child }
+  birthdays.in_order(earlier, today) catch problem { fail Failure.bad_request(problem.message()) }
 }
 
 fn read_envelope(typed: Str) -> Envelope {
@@ -209,15 +134,39 @@ fn advise(refused: Envelope, all_six: [Card]) -> Text {
 
 fn run(options: Options) {
   typed = Env.args().map(argument => "{argument}")
-  refuse_lost_dash(options.words, typed)
+  refuse_any(mistyping.find_lost_dash(options.words, typed))
   if arguments.uses_of("--age", typed).size > 1 { fail Failure.bad_request("--age is given twice") }
 
-  // This comes before the heights are read, since a stray part may have been taken for one.
-  refuse_stray_parts(typed)
+  // These come before the heights are read, since a stray part may have been taken for one.
+  refuse_any(mistyping.find_stray_after_birthday(arguments.uses_of("--earlier", typed)))
+  refuse_any(mistyping.find_stray_after_envelope(arguments.uses_of("--envelope", typed)))
+  operands = arguments.operands(options_with_values, typed)
+  refuse_any(mistyping.find_stray_after_meter(operands.first_items(2)))
+
+  refuse_any(mistyping.find_unclear_unit(options.parent))
   parent = read_height("parent", options.parent)
-  if options.words.first() is some(word) { refuse_halves(options.child, word) }
-  child = read_height("child", options.child, beside: parent)
-  history = read_birthdays(options, child)
+  refuse_any(mistyping.find_stray_in_words(options.child, options.words))
+  refuse_any(mistyping.find_unclear_unit(options.child, beside: parent))
+  child = read_height("child", options.child)
+
+  if options.growing and options.earlier.is_empty() {
+    fail Failure.bad_request("--growing needs --earlier, for a birthday to grow from")
+  }
+
+  if options.age is none and not options.earlier.is_empty() {
+    fail Failure.bad_request("--earlier needs --age, for how old she is now")
+  }
+
+  var earlier = List<Birthday>()
+  for birthday in options.earlier {
+    if birthdays.split(birthday) is some(parts) {
+      refuse_any(mistyping.find_unclear_unit(parts.height, beside: child))
+    }
+
+    earlier.push(read_birthday(birthday))
+  }
+
+  history = put_in_order(earlier, options.age, child)
   wanted = options.envelope.map(size => read_envelope(size))
   words = read_words(options.words)
   captions = titles.compose(words) catch problem { fail Failure.bad_request(problem.message) }
