@@ -1,5 +1,5 @@
 // Guesses at arguments that could be read, but probably not as they were meant. Each guess only
-// says what it has found, and its caller decides which is asked first.
+// says what it has found, and `request.read` decides which is asked first.
 import ./arguments
 import ./birthdays
 import ./envelope

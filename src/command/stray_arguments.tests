@@ -2,7 +2,7 @@
 // envelope's unit and a bare --. Each is refused, and what only looks like one is printed.
 import shlex
 import server/scenarios { CommandResult, read_file, run_command }
-import ../main
+import ../request { options_with_values }
 import ./helpers { diagram_of, print_and_save, refusal_of, title_of, with_tool }
 import /test/reader
 
@@ -174,7 +174,7 @@ test "no option's value can be taken for a height, since every option that has o
     with_values = usages
       .filter(usage => usage.starts_with("-") and usage != usage.lower_ascii())
       .flat_map(usage => usage.cut_last(' ').0.split_text(", ").map(name => copy name))
-    expect with_values == main.options_with_values
+    expect with_values == options_with_values
   })
 }
 
