@@ -64,6 +64,11 @@ pub fn Card.find_flaw_at(self, scale: F64) -> Flaw? {
   if @history.is_empty() or pencil.can_be_read_at(scale) { none } else { :small_labels }
 }
 
+// If this is false, the shorter dancer is drawn larger than life.
+pub fn Card.is_to_scale(self) -> Bool {
+  stage.is_to_scale(@couple.parent.millimeters, @couple.child.millimeters)
+}
+
 // All that's printed in gray.
 pub fn Card.artwork(self) -> Html {
   room = ballroom.picture(@beat, @pose.swing, has_door: not @history.is_empty())
