@@ -4,11 +4,12 @@
 import cores
 import ../src/birthdays { Birthday }
 import ../src/card
-import ../src/height { Couple, Height }
+import ../src/height { Couple }
 import ../src/reel
 import ../src/titles
 import ../src/waltz { Beat }
 import ../test/door_reader
+import ../test/heights
 import ../test/maker
 import ../test/reader
 
@@ -16,16 +17,12 @@ import ../test/reader
 type Centimeters = Int where 60 <= it <= 180
 
 fn find_fault(parent: Centimeters, child: Centimeters, beat: Beat) -> Text? {
-  couple = Couple {
-    parent: Height { millimeters: 10 * parent, units: :metric, rounded: parent },
-    child: Height { millimeters: 10 * child, units: :metric, rounded: child },
-  }
+  couple = Couple { parent: heights.metric(10 * parent), child: heights.metric(10 * child) }
 
   // Nineteen long labels, all down the door.
-  history = List.filled_by(19, i => {
-    millimeters = 300 + (10 * child - 300) * i / 18
-    rounded = (10 * millimeters + 127) / 254
-    Birthday { age: 81 + i, height: Height { millimeters, units: :imperial, rounded } }
+  history = List.filled_by(19, i => Birthday {
+    age: 81 + i,
+    height: heights.imperial(300 + (10 * child - 300) * i / 18),
   })
 
   title = titles.Title { lines: ["Waltz"], size: 15.0 }

@@ -3,10 +3,11 @@
 // `stet run slow/every_scale.stet` after changing how anything is posed, cut or inspected.
 import cores
 import ../src/card
-import ../src/height { Couple, Height }
+import ../src/height { Couple }
 import ../src/reel
 import ../src/titles
 import ../src/waltz { Beat }
+import ../test/heights
 import ../test/maker
 import ../test/reader
 
@@ -18,10 +19,7 @@ const least_percent = 51
 const most_percent = 264
 
 fn find_fault(parent: Centimeters, child: Centimeters, beat: Beat) -> Text? {
-  couple = Couple {
-    parent: Height { millimeters: 10 * parent, units: :metric, rounded: parent },
-    child: Height { millimeters: 10 * child, units: :metric, rounded: child },
-  }
+  couple = Couple { parent: heights.metric(10 * parent), child: heights.metric(10 * child) }
 
   one = card.new(couple, beat, titles.Title { lines: ["Waltz"], size: 15.0 })
   scales = List.filled_by(most_percent - least_percent + 1, i => F64(least_percent + i) / 100.0)

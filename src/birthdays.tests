@@ -1,3 +1,5 @@
+import ../test/heights
+
 // Birthdays as they'd be typed, with today's last.
 fn ordered(typed: Str) -> List<Birthday> {
   all = typed.words().map(word => parse(word) else panic("a birthday"))
@@ -43,10 +45,8 @@ type Young = Int where 0 <= it <= 5
 type Small = Int where 1000 <= it <= 1002
 
 test "birthdays are refused just when two of them clash" (drawn: List<(Young, Small)>) {
-  all = drawn.first_items(4).map(((age, millimeters)) => Birthday {
-    age,
-    height: Height { millimeters, units: :metric, rounded: 100 },
-  })
+  all = drawn.first_items(4)
+    .map(((age, millimeters)) => Birthday { age, height: heights.metric(millimeters) })
 
   today = all.last() else return
   earlier = all[..all.size - 1]

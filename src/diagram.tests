@@ -1,10 +1,7 @@
-import ./height { Height }
+import ../test/heights { typed }
 import ../test/printer
 
-const couple = Couple {
-  parent: Height { millimeters: 1800, units: :metric, rounded: 180 },
-  child: Height { millimeters: 1200, units: :metric, rounded: 120 },
-}
+const couple = Couple { parent: typed("180"), child: typed("120") }
 
 test "the path that's drawn is as long as the distance that's written" {
   (beat, written) = each(
@@ -28,7 +25,7 @@ test "the path that's drawn is as long as the distance that's written" {
 }
 
 test "the diagram answers in the parent's units" {
-  tall = Couple { ..couple, parent: Height { millimeters: 1829, units: :imperial, rounded: 72 } }
+  tall = Couple { ..couple, parent: typed("6ft") }
   expect draw(tall, :six).text().contains(">Carried 3 ft 0 in<")
 }
 

@@ -1,3 +1,5 @@
+import ../test/heights
+
 test "reads metric heights" {
   expect parse(each("180", "180cm", "180 CM", "1.8m"))
     == Height { millimeters: 1800, units: :metric, rounded: 180 }
@@ -10,6 +12,11 @@ test "reads feet and inches" {
     == Height { millimeters: 1803, units: :imperial, rounded: 71, remainder: 400_000 }
   expect parse("6ft")
     == Height { millimeters: 1829, units: :imperial, rounded: 72, remainder: -200_000 }
+}
+
+test "a length on half a millimeter goes the way that it was measured" {
+  (typed, millimeters) = each(("50.05", 501), ("50.0499999999", 500), ("0.5005m", 500))
+  expect parse(typed)?.millimeters == millimeters and parse(typed)?.nanometers() == 500_500_000
 }
 
 test "refuses what isn't a person's height" {
@@ -55,8 +62,7 @@ test "any text is read or refused" (text: Text) { _ = parse(text) }
 expect Units.imperial.describe(250.0) == "10 in"
 
 fn growth(before: Str, after: Str) -> Text? {
-  (some(then), some(now)) = (parse(before), parse(after)) else panic("two heights")
-  now.describe_growth(then)
+  heights.typed(after).describe_growth(heights.typed(before))
 }
 
 test "growth is rounded once, in the later height's units" {

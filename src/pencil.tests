@@ -1,12 +1,12 @@
-fn tall(typed: Str) -> Height { height.parse(typed) else panic("a height") }
+import ../test/heights { typed }
 
 test "marks are in proportion to her true heights, above his shoes" {
-  expect ["84", "98", "105"].map(then => mark_level(105, tall(then), tall("105")))
+  expect ["84", "98", "105"].map(then => mark_level(105, typed(then), typed("105")))
     == [4500, 5200, 5550]
 
   // She's drawn larger than life, and then she has outgrown him.
-  expect ["40", "50"].map(then => mark_level(60, tall(then), tall("50"))) == [2700, 3300]
-  expect ["30", "300"].map(then => mark_level(180, tall(then), tall("300"))) == [1200, 9300]
+  expect ["40", "50"].map(then => mark_level(60, typed(then), typed("50"))) == [2700, 3300]
+  expect ["30", "300"].map(then => mark_level(180, typed(then), typed("300"))) == [1200, 9300]
 }
 
 test "a label stays beside its mark unless it's crowded" {

@@ -1,22 +1,15 @@
 // The rules in NOTES.md, tried on the finished SVG.
 import ./birthdays { Birthday }
-import ./height { Couple, Height, Millimeters }
+import ./height { Couple, Millimeters }
 import ./stage
 import ./titles
 import ./waltz { Beat }
 import ../test/door_reader
+import ../test/heights { imperial, metric }
 import ../test/maker
 import ../test/printer { Bounds, Point }
 import ../test/reader { Fault }
 import ../test/workbench
-
-fn metric(millimeters: Millimeters) -> Height {
-  height.parse("{F64(millimeters) / 10.0}cm") else panic("a height")
-}
-
-fn imperial(millimeters: Millimeters) -> Height {
-  height.parse("{F64(millimeters) / 25.4}in") else panic("a height")
-}
 
 fn card_for(parent: Millimeters, child: Millimeters, beat: Beat) -> Card {
   couple = Couple { parent: metric(parent), child: metric(child) }
