@@ -57,7 +57,7 @@ pub fn in_order(earlier: [Birthday], today: Birthday) -> List<Birthday> {
   }
 
   for i in 1..all.size {
-    if all[i - 1].height.nanometers() > all[i].height.nanometers() {
+    if all[i - 1].height.nanometers > all[i].height.nanometers {
       fail Problem.shrinks(all[i - 1].age, all[i].age)
     }
   }
@@ -66,7 +66,7 @@ pub fn in_order(earlier: [Birthday], today: Birthday) -> List<Birthday> {
 }
 
 spec fn can_follow(before: Birthday, after: Birthday) -> Bool {
-  before.age < after.age and before.height.nanometers() <= after.height.nanometers()
+  before.age < after.age and before.height.nanometers <= after.height.nanometers
 }
 
 // When she grows from card to card, which of `count` birthdays a beat shows. The youngest is 0.

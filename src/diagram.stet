@@ -21,10 +21,10 @@ fn path(through: Beat) -> List<Point> { [start] + Beat.all[..through.number()].m
 
 pub fn draw(couple: Couple, beat: Beat, age_caption: Text? = none) -> Html {
   (parent, child) = (couple.parent.millimeters, couple.child.millimeters)
-  units = couple.parent.units
-  so_far = units.describe(waltz.carried(parent, child, beat))
-  in_all = units.describe(waltz.carried(parent, child, :six))
-  stride = units.describe(4.0 * waltz.pace_in_mm(parent, child))
+  unit = couple.parent.unit
+  so_far = unit.describe(waltz.carried(parent, child, beat))
+  in_all = unit.describe(waltz.carried(parent, child, :six))
+  stride = unit.describe(4.0 * waltz.pace_in_mm(parent, child))
   small = Lettering { size: 3.1, anchor: "start" }
   var parts: List<Html> = [
     ink.draw(plan(beat)),

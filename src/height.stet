@@ -3,61 +3,79 @@
 // Nobody has been outside 30 cm to 3 m, so a number that is has the wrong unit.
 pub type Millimeters = Int where 300 <= it <= 3000
 
-// A height remembers its units, so that the cards can answer in the same ones.
-pub type Units = metric | imperial
+const nanometers_per_mm = 1_000_000
 
-pub data Height {
-  millimeters: Millimeters,
-  units: Units,
-  rounded: Int,  // To the nearest centimeter or inch, as it's printed.
-  remainder: Remainder = 0,
+// What a length is printed in. Inches are written as feet and inches.
+pub table Unit | nanometers: Int {
+  centimeters  | 10_000_000
+  inches       | 25_400_000
 }
 
-// What was lost in rounding to millimeters, in nanometers. Comparing two heights needs it.
-pub type Remainder = Int where -500_000 <= it <= 500_000
-const nanometers_per_mm = 1_000_000
+fn Unit.millimeters(self) -> F64 { F64(@nanometers) / F64(nanometers_per_mm) }
+
+// A height is one length, and only `parse` makes one. Its two roundings are kept because a length
+// that comes out on a half may have been typed as a hair under it, and then they go down.
+pub type Height {
+  // A whole number lets 5ft4 equal 162.56 cm, and half an inch be exactly half.
+  pub readonly nanometers: Int,
+  pub readonly unit: Unit,                // The cards answer in the one that was typed.
+  pub readonly millimeters: Millimeters,  // As it's drawn.
+  whole_units: Int,                       // As it's printed.
+}
+  where is_nearest(millimeters, nanometers_per_mm, nanometers),
+    is_nearest(whole_units, unit.nanometers, nanometers)
+
+// Whether no other count of steps is nearer to the length.
+fn is_nearest(count: Int, step: Int, length: Int) -> Bool {
+  2 * (count * step - length).abs() <= step
+}
 
 pub data Couple { parent: Height, child: Height }
 
-const inch = 25.4
-
-// What can come after a height's last number. A bare number is in centimeters.
-table Unit    | suffix: Str | millimeters: F64 | units: Units {
-  inches      | "in"        | inch             | :imperial
-  centimeters | "cm"        | 10.0             | :metric
-  meters      | "m"         | 1000.0           | :metric
-  bare        | ""          | 10.0             | :metric
+// What can come after a height's last number. Moving that number's point `shift` places to the
+// right puts it in the unit.
+table Suffix  | text: Str | unit: Unit   | shift: Size {
+  inches      | "in"      | :inches      | 0
+  centimeters | "cm"      | :centimeters | 0
+  meters      | "m"       | :centimeters | 2
+  bare        | ""        | :centimeters | 0
 }
 
 // The parts of a height, which may not be numbers. 5ft11 has 5 feet, and then 11 inches.
-data Spelling { feet: Text? = none, number: Text, unit: Unit }
+data Spelling { feet: Text? = none, number: Text, suffix: Suffix }
 
 fn spell_out(text: Str) -> Spelling {
   spelled = text.trim().lower_ascii().replace("'", "ft").replace("\"", "in")
   if spelled.cut_text("ft") is (feet, some(rest)) {
     number = if rest.is_empty() { "0" } else { rest.trim_suffix("in").trim() }
-    return Spelling { feet: feet.trim(), number, unit: :inches }
+    return Spelling { feet: feet.trim(), number, suffix: :inches }
   }
 
-  unit = Unit.all.first_where(one => spelled.ends_with(one.suffix)) else panic("bare fits anything")
-  Spelling { number: spelled.trim_suffix(unit.suffix).trim(), unit }
+  suffix =
+    Suffix.all.first_where(one => spelled.ends_with(one.text)) else panic("bare fits anything")
+  Spelling { number: spelled.trim_suffix(suffix.text).trim(), suffix }
 }
 
-// This is none unless the parts are numbers that add up to a person's height.
-fn Spelling.measure(self) -> (Millimeters, Remainder)? {
+// The length to the nearest millimeter, and in nanometers. This is none unless the parts are
+// numbers that add up to a person's height.
+fn Spelling.measure(self) -> (Millimeters, Int)? {
   number = try read_number(@number)
   if @feet is not none and number >= 12.0 { return none }
-  length = (try read_number(@feet else "0") * 12.0 + number) * @unit.millimeters
+  step = @suffix.unit.millimeters() * F64(Int(10).pow(@suffix.shift))
+  length = (try read_number(@feet else "0") * 12.0 + number) * step
   millimeters = try Millimeters.of(try length.round().to_int())
-  lost = (length - F64(millimeters)) * F64(nanometers_per_mm)
-  (millimeters, lost.round().to_int() else panic("a height is finite"))
+  lost = ((length - F64(millimeters)) * F64(nanometers_per_mm)).round().to_int()
+    else panic("a height is finite")
+  (millimeters, millimeters * nanometers_per_mm + lost)
 }
 
 // The nearest centimeter or inch, with a half going up. This goes by the digits, since any length
 // that's measured from them has been rounded already.
 fn Spelling.round(self) -> Int? {
   (whole, fraction) = @number.cut('.')
-  places = if @unit == :meters { 3 } else { 1 }
+
+  // Only the tenths of the unit say whether there's a half, and they're one place past its point.
+  places = @suffix.shift + 1
   tenths = try "{whole}{(fraction else "").pad_end(places, '0')[..places]}".parse_digits(10)
   12 * try (@feet else "0").parse_digits(10) + (tenths + 5) / 10
 }
@@ -66,8 +84,8 @@ fn Spelling.round(self) -> Int? {
 pub fn parse(text: Str) -> Height? {
   if has_decimal_feet(text) { return none }
   spelling = spell_out(text)
-  (millimeters, remainder) = try spelling.measure()
-  Height { millimeters, units: spelling.unit.units, rounded: try spelling.round(), remainder }
+  (millimeters, nanometers) = try spelling.measure()
+  Height { nanometers, unit: spelling.suffix.unit, millimeters, whole_units: try spelling.round() }
 }
 
 // Such feet aren't read, since 5.11ft is as likely to mean 5 ft 11 in.
@@ -77,13 +95,11 @@ pub fn has_decimal_feet(text: Str) -> Bool { spell_out(text).feet?.has('.') else
 pub fn could_be_inches(text: Str, beside: Height) -> Bool {
   spelling = spell_out(text)
   inches = read_number(spelling.number) else return false
-  spelling.unit == :bare
-    and beside.units == :imperial
-    and (inches * inch * F64(nanometers_per_mm)).round() <= F64(beside.nanometers())
+  millimeters = inches * Unit.inches.millimeters()
+  spelling.suffix == :bare
+    and beside.unit == :inches
+    and (millimeters * F64(nanometers_per_mm)).round() <= F64(beside.nanometers)
 }
-
-// The true height. A whole number lets 5ft4 equal 162.56 cm, and half an inch be exactly half.
-pub fn Height.nanometers(self) -> Int { @millimeters * nanometers_per_mm + @remainder }
 
 // Whether two arguments could be one height that was typed without quotes.
 pub fn is_in_halves(first: Str, second: Str) -> Bool {
@@ -95,8 +111,8 @@ pub fn is_in_halves(first: Str, second: Str) -> Bool {
 // Whether two arguments could be a meter and the centimeters that go with it, as in 1m 20.
 pub fn is_meter_and_rest(first: Str, second: Str) -> Bool {
   rest = spell_out(second)
-  spell_out(first) == Spelling { number: "1", unit: :meters }
-    and rest.unit is :centimeters | :bare
+  spell_out(first) == Spelling { number: "1", suffix: :meters }
+    and rest.suffix is :centimeters | :bare
     and rest.number.parse_digits(10) is some(1..=99)
 }
 
@@ -106,26 +122,24 @@ fn read_number(text: Str) -> F64? {
 }
 
 // Writes a whole number of centimeters or inches.
-fn Units.write(self, count: Int) -> Text {
+fn Unit.write(self, count: Int) -> Text {
   match self {
-    :metric => "{count} cm"
-    :imperial => if count < 12 { "{count} in" } else { "{count / 12} ft {count % 12} in" }
+    :centimeters => "{count} cm"
+    :inches => if count < 12 { "{count} in" } else { "{count / 12} ft {count % 12} in" }
   }
 }
 
 // Writes a distance to the nearest centimeter or inch.
-pub fn Units.describe(self, millimeters: F64) -> Text {
-  unit = if self == :metric { 10.0 } else { inch }
-  @write((millimeters / unit).round().to_int() else panic("a distance is finite"))
+pub fn Unit.describe(self, millimeters: F64) -> Text {
+  @write((millimeters / @millimeters()).round().to_int() else panic("a distance is finite"))
 }
 
-pub fn Height.describe(self) -> Text { @units.write(@rounded) }
+pub fn Height.describe(self) -> Text { @unit.write(@whole_units) }
 
 // How much taller this is, in whole centimeters or inches of its own, or none if that's zero.
 pub fn Height.describe_growth(self, since: Height) -> Text? {
-  require since.nanometers() <= @nanometers()
+  require since.nanometers <= @nanometers
 
-  unit = if @units == :metric { 10_000_000 } else { 25_400_000 }
-  count = (@nanometers() - since.nanometers() + unit / 2) / unit
-  if count == 0 { none } else { @units.write(count) }
+  count = (@nanometers - since.nanometers + @unit.nanometers / 2) / @unit.nanometers
+  if count == 0 { none } else { @unit.write(count) }
 }

@@ -2,21 +2,21 @@ import ../test/heights
 
 test "reads metric heights" {
   expect parse(each("180", "180cm", "180 CM", "1.8m"))
-    == Height { millimeters: 1800, units: :metric, rounded: 180 }
+    == Height { nanometers: 1_800_000_000, unit: :centimeters, millimeters: 1800, whole_units: 180 }
   expect parse("180.04")
-    == Height { millimeters: 1800, units: :metric, rounded: 180, remainder: 400_000 }
+    == Height { nanometers: 1_800_400_000, unit: :centimeters, millimeters: 1800, whole_units: 180 }
 }
 
 test "reads feet and inches" {
   expect parse(each("71in", "71\"", "5ft11", "5ft 11in", "5'11", "5'11\""))
-    == Height { millimeters: 1803, units: :imperial, rounded: 71, remainder: 400_000 }
+    == Height { nanometers: 1_803_400_000, unit: :inches, millimeters: 1803, whole_units: 71 }
   expect parse("6ft")
-    == Height { millimeters: 1829, units: :imperial, rounded: 72, remainder: -200_000 }
+    == Height { nanometers: 1_828_800_000, unit: :inches, millimeters: 1829, whole_units: 72 }
 }
 
 test "a length on half a millimeter goes the way that it was measured" {
   (typed, millimeters) = each(("50.05", 501), ("50.0499999999", 500), ("0.5005m", 500))
-  expect parse(typed)?.millimeters == millimeters and parse(typed)?.nanometers() == 500_500_000
+  expect parse(typed)?.millimeters == millimeters and parse(typed)?.nanometers == 500_500_000
 }
 
 test "refuses what isn't a person's height" {
@@ -59,7 +59,7 @@ test "a height reads back as it's described" {
 
 test "any text is read or refused" (text: Text) { _ = parse(text) }
 
-expect Units.imperial.describe(250.0) == "10 in"
+expect Unit.inches.describe(250.0) == "10 in"
 
 fn growth(before: Str, after: Str) -> Text? {
   heights.typed(after).describe_growth(heights.typed(before))

@@ -49,10 +49,10 @@ const shoe_top = 100 * folding.shoe_height / folding.cells_per_mm
 fn mark_level(stature: Stature, then: Height, today: Height) -> Int {
   // The shoes are 3 mm high, and a stature is in half millimeters.
   claim if then == today { result == 300 + 50 * stature }
-  claim ((result - 300) * today.nanometers() - 50 * stature * then.nanometers()).abs()
-    < today.nanometers()
+  claim ((result - 300) * today.nanometers - 50 * stature * then.nanometers).abs()
+    < today.nanometers
 
-  shoe_top + 50 * stature * then.nanometers() / today.nanometers()
+  shoe_top + 50 * stature * then.nanometers / today.nanometers
 }
 
 // The room for the labels' middles, and the least distance between two.
