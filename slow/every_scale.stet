@@ -24,7 +24,7 @@ fn find_fault(parent: Centimeters, child: Centimeters, beat: Beat) -> Text? {
   one = card.new(couple, beat, titles.Title { lines: ["Waltz"], size: 15.0 })
   scales = List.filled_by(most_percent - least_percent + 1, i => F64(least_percent + i) / 100.0)
   for order in [scales, scales.reversed()] {
-    scale = order.first_where(tried => one.find_flaw_at(tried) is none)
+    scale = order.first_where(tried => one.find_misprint_at(tried) is none)
       else panic("a card passes at its usual size")
     _ = maker.cut(reader.read_card(reel.strip([copy one], scale))) catch fault {
       return "{parent} {child} --card {beat.number()} at {scale}: {fault.what}"

@@ -9,8 +9,9 @@ import ./film
 import ./folding
 import ./height { Couple }
 import ./ink { Picture }
-import ./inspection { Flaw }
+import ./inspection
 import ./lines
+import ./misprint { Misprint }
 import ./pattern { Pattern }
 import ./pencil
 import ./pose { Pose }
@@ -38,7 +39,7 @@ pub fn new(
 ) -> Card {
   posed = pose.new(Sizes(couple.parent.millimeters, couple.child.millimeters), beat)
   paper = sheet.cut_out(posed)
-  if inspection.find_flaw(paper, posed.stance) is some(flaw) { reject(beat, flaw) }
+  if inspection.find_flaw(paper, posed.stance) is some(flaw) { reject(beat, flaw.message) }
   var traced = pattern.trace(paper)
 
   // The gutter goes on beyond the grid, to the edges of the card.
@@ -49,19 +50,21 @@ pub fn new(
     }
   }
 
-  if inspection.find_flaw_in_lines(traced) is some(flaw) { reject(beat, flaw) }
+  // The sheet's cells can't show this, since tracing can move a cut nearer to a fold.
+  if misprint.has_cut_beside_fold(traced.folds, traced.cuts) {
+    reject(beat, Misprint.beside_fold.message)
+  }
+
   Card { beat, pose: posed, pattern: traced, title, couple, history }
 }
 
-fn reject(beat: Beat, flaw: Flaw) -> never {
-  panic("card {beat.number()} is faulty: {flaw.message}")
-}
+fn reject(beat: Beat, why: Str) -> never { panic("card {beat.number()} is faulty: {why}") }
+
+fn Card.has_door(self) -> Bool { not @history.is_empty() }
 
 // What would spoil the card if it were printed at this many times its usual size.
-pub fn Card.find_flaw_at(self, scale: F64) -> Flaw? {
-  if inspection.find_flaw_when_scaled(@pattern, scale) is some(flaw) { return flaw }
-  if not lines.can_be_seen_at(scale) { return :faint_lines }
-  if @history.is_empty() or pencil.can_be_read_at(scale) { none } else { :small_labels }
+pub fn Card.find_misprint_at(self, scale: F64) -> Misprint? {
+  misprint.find(@pattern, has_labels: @has_door(), scale: scale)
 }
 
 // If this is false, the shorter dancer is drawn larger than life.
@@ -71,7 +74,7 @@ pub fn Card.is_to_scale(self) -> Bool {
 
 // All that's printed in gray.
 pub fn Card.artwork(self) -> Html {
-  room = ballroom.picture(@beat, @pose.swing, has_door: not @history.is_empty())
+  room = ballroom.picture(@beat, @pose.swing, has_door: @has_door())
   scene = ink.draw(film.stock() + room + @dancers())
   sizes = Sizes(@couple.parent.millimeters, @couple.child.millimeters)
   heights = pencil.draw(sizes.daughter, @history)

@@ -16,8 +16,8 @@ pub fn check(wanted: Request, cards: [Card]) {
 // Why these cards can't be drawn for an envelope, or none if they can.
 fn find_objection(size: Envelope, cards: [Card]) -> Text? {
   for one in cards {
-    flaw = one.find_flaw_at(size.scale()) else continue
-    return "this envelope needs the cards at {size.percent()}%, but then on card {one.beat.number()} {flaw.message}"
+    misprint = one.find_misprint_at(size.scale()) else continue
+    return "this envelope needs the cards at {size.percent()}%, but then on card {one.beat.number()} {misprint.message}"
   }
 
   none

@@ -1,12 +1,10 @@
 // Looks over a sheet for anything that would spoil the card. It knows nothing of how the dancers
-// were drawn, so the costumes can change freely.
+// were drawn, so the costumes can change freely. What only shows once the cuts have been traced is
+// left to misprint.stet.
 import ./folding { Face, Hinge, Level, cells_per_mm }
-import ./ink
-import ./pattern { Fold, Pattern }
-import ./shapes { Point, at }
+import ./pattern { Fold }
 import ./sheet { Sheet }
-import ./stage { Footing, Stance, to_mm }
-import ./strips
+import ./stage { Footing, Stance }
 
 pub table Flaw | message: Str {
   in_pieces    | "it would fall into pieces"
@@ -16,10 +14,6 @@ pub table Flaw | message: Str {
   narrow_neck  | "two cuts would be too close together"
   sliver       | "a point would be too thin to cut"
   short_fold   | "a fold would be too short to read"
-  beside_fold  | "a cut would run alongside a fold"
-  too_thin     | "some paper would be too thin to cut by hand"
-  faint_lines  | "the lines to cut would be too faint"
-  small_labels | "the door frame's labels would be too small to read"
 }
 
 pub fn find_flaw(paper: Sheet, stance: Stance) -> Flaw? {
@@ -204,61 +198,4 @@ fn is_cut_between(paper: Sheet, corner: Int, next_corner: Int) -> Bool {
 
 fn count_pieces(paper: Sheet, region: [Bool]) -> Int {
   paper.grid.pieces(region, (_, _) => true).count
-}
-
-// A cut may be less than `fold_clearance` straight above or below a fold for only this far at a
-// stretch, which is enough to cross it or end it. Both are in millimeters.
-const longest_beside_fold = 3.0
-const fold_clearance = 1.0
-
-// This looks at the lines and not the cells, since tracing can move a cut nearer to a fold.
-pub fn find_flaw_in_lines(traced: Pattern) -> Flaw? {
-  if traced.folds.any(fold => has_cut_alongside(fold, traced.cuts)) { :beside_fold } else { none }
-}
-
-const thinnest_strip = 2.5  // In millimeters.
-
-// The limits are in real millimeters, so a card that passes at its usual size may not at another.
-// Shrinking thins its strips and brings cuts nearer to folds, and enlarging lengthens a cut that's
-// beside one.
-pub fn find_flaw_when_scaled(traced: Pattern, scale: F64) -> Flaw? {
-  // A card may only just pass, so this looks at the cuts as they'll be in the file.
-  cuts = traced.cuts.map(cut => cut.map(point => at(ink.rounded(point.x), ink.rounded(point.y))))
-  if strips.narrowest(cuts) * scale < thinnest_strip { return :too_thin }
-  if traced.folds.any(fold => has_cut_alongside(fold, cuts, scale)) { return :beside_fold }
-  none
-}
-
-fn has_cut_alongside(fold: Fold, cuts: [List<Point>], scale: F64 = 1.0) -> Bool {
-  var stretches = List<(F64, F64)>()
-  for cut in cuts {
-    for i in 1..cut.size {
-      (left, right) =
-        part_near(to_mm(fold.level), fold_clearance / scale, cut[i - 1], cut[i]) else continue
-      stretch = (max(left, to_mm(fold.span.left)), min(right, to_mm(fold.span.right)))
-      if stretch.0 < stretch.1 { stretches.push(stretch) }
-    }
-  }
-
-  // Stretches that meet are one, whichever cuts they're from and whichever side those are on.
-  var start = -F64.infinity(), end = -F64.infinity()
-  for (left, right) in stretches.sorted_by(stretch => stretch.0) {
-    if left > end { start = left }
-    end = max(end, right)
-    if (end - start) * scale > longest_beside_fold { return true }
-  }
-
-  false
-}
-
-// The left and right ends of the part of a straight cut that's within the clearance of a level.
-fn part_near(level: F64, clearance: F64, from: Point, to: Point) -> (F64, F64)? {
-  (low, high) = (level - clearance, level + clearance)
-  if max(from.y, to.y) <= low or min(from.y, to.y) >= high { return none }
-  [a, b] = [from, to].map(end => {
-    beyond = end.y - end.y.clamp(low, high)
-    if beyond == 0.0 { end.x } else { end.x - beyond * (to.x - from.x) / (to.y - from.y) }
-  }) else panic("a cut has two ends")
-
-  (min(a, b), max(a, b))
 }

@@ -1,7 +1,6 @@
 // Each test spoils a good card in one way, to show that the inspection notices.
 import ./pose
-import ./shapes { at }
-import ./stage { Sizes, Span }
+import ./stage { Sizes }
 
 const posed = pose.new(Sizes { father: 180, daughter: 105 }, :one)
 
@@ -93,44 +92,4 @@ test "so is any barb that's under a millimeter wide and over a millimeter and a 
     paper.paint(x, level, 40, 50, none)
     paper.paint(x + 15, level, width, length, :wall)
   }) == :sliver
-}
-
-// The cuts are in millimeters from the left end of a fold that's 20 mm long.
-fn flaw_with_cuts(cuts: [List<Point>], hinge: Hinge = :gutter) -> Flaw? {
-  level = posed.frame.level(hinge)
-  find_flaw_in_lines(Pattern {
-    cuts: cuts.map(cut => cut.map(point => point + at(40.0, to_mm(level)))),
-    folds: [
-      Fold { hinge, level, span: Span { left: 0, right: 50 } },
-      Fold { hinge, level, span: Span { left: 200, right: 300 } },
-    ],
-    borders: [],
-    scraps: [],
-  })
-}
-
-test "a cut is found beside any fold, if it's under a millimeter away for over three" {
-  (gap, length) = (each(-1.01, -0.99, 0.0, 0.5, 0.99, 1.01), each(3.0, 3.01, 15.0))
-  flaw = flaw_with_cuts([[at(5.0, gap), at(5.0 + length, gap)]], each(Hinge.all))
-  if gap.abs() < 1.0 and length > 3.0 { expect flaw == :beside_fold } else { expect flaw is none }
-}
-
-test "a cut may cross a fold, unless it's at too shallow a slant" {
-  (run, rise) = (each(0.0, 5.9, -5.9, 6.1, -6.1), each(4.0, -4.0))
-  flaw = flaw_with_cuts([[at(10.0, -rise / 2.0), at(10.0 + run, rise / 2.0)]])
-  expect (flaw is none) == (run.abs() < 6.0)
-}
-
-test "a cut may go on from either end of a fold, in line with it" {
-  overlap = each(0.0, 2.9, 3.1)
-  cut: List<Point> =
-    each([at(-10.0, 0.0), at(overlap, 0.0)], [at(20.0 - overlap, 0.0), at(30.0, 0.0)])
-  expect (flaw_with_cuts([cut]) is none) == (overlap < 3.0)
-}
-
-test "one stretch can be made of two cuts, even on opposite sides, but not across a gap" {
-  (start, side) = (each(6.5, 7.0, 7.1), each(0.5, -0.5))
-  flaw =
-    flaw_with_cuts([[at(9.0, side), at(start, side)], [at(5.0, 0.5), at(6.0, 0.9), at(7.0, 0.5)]])
-  expect (flaw is none) == (start > 7.0)
 }

@@ -5,17 +5,17 @@ import ./folding { Crease }
 import ./ink { Lettering, Tone, number }
 import ./shapes { Point, at }
 
+pub const cut_width = 0.4
+
 pub fn cuts(paths: [List<Point>]) -> Html {
   drawn = paths.map(path => ink.open_path(path)).join("")
+  width = number(cut_width).trim_prefix("0")
   """
     <path d="{drawn}" fill="none" stroke="#fff" stroke-width=".8"/>
-    <path class="cut" d="{drawn}" fill="none" stroke="#000" stroke-width=".4"/>
+    <path class="cut" d="{drawn}" fill="none" stroke="#000" stroke-width="{width}"/>
 
     """
 }
-
-// A cut's line is 0.4 mm wide, and under 0.3 mm it would be faint.
-pub fn can_be_seen_at(scale: F64) -> Bool { scale >= 0.75 }
 
 pub fn fold(crease: Crease, left: F64, right: F64, y: F64) -> Html {
   broken_line(crease, left, right, y, crease.name, "#000")
@@ -72,7 +72,7 @@ pub fn key(corner: Point) -> Html {
       anchor: "start",
       style: "italic",
     }),
-    ink.draw([:line([at(left + inset, rows[0]), at(right - inset, rows[0])], :slate, 0.4)]),
+    ink.draw([:line([at(left + inset, rows[0]), at(right - inset, rows[0])], :slate, cut_width)]),
     broken_line(:mountain, left, right, rows[1], "key", Tone.slate.paint),
     broken_line(:valley, left, right, rows[2], "key", Tone.slate.paint),
     crosses([at(left + 4.0, rows[3])], "key"),

@@ -34,10 +34,7 @@ pub fn draw(stature: Stature, history: [Birthday]) -> Html {
   "<g class='pencil'>{ink.draw(strokes)}{labels}</g>"
 }
 
-const label_size = 2.6
-
-// A label has to be in type of at least 2.5 mm.
-pub fn can_be_read_at(scale: F64) -> Bool { label_size * scale >= 2.5 }
+pub const label_size = 2.6
 
 // The longest label, "99 · 8 ft 11 in", runs 14 mm to the left of this, and no cut comes past 119.
 const labels_right = 135.5

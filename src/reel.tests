@@ -296,7 +296,7 @@ test "a card that passes at another size can be cut by hand at that size" {
     (1280, Beat.one, 2.64),
   )
   one = card_for(1800, child, beat)
-  expect one.find_flaw_at(scale) is none
+  expect one.find_misprint_at(scale) is none
   expect maker.cut(reader.read_card(strip([one], scale))) succeeds
 }
 
@@ -304,7 +304,7 @@ test "a card is too thin just when a ruler finds under 2.5 mm between two cuts" 
   (scale, is_thin) = each((0.76, true), (0.77, false))
   one = card_for(1800, 1050, :five)
   expect (workbench.narrowest_bridge(reader.read_card(strip([one], scale)).cuts) < 2.5) == is_thin
-  expect one.find_flaw_at(scale) == if is_thin { :too_thin } else { none }
+  expect one.find_misprint_at(scale) == if is_thin { :too_thin } else { none }
 }
 
 test "a cut can come to run alongside a fold, in a smaller card or a larger one" {
@@ -313,19 +313,19 @@ test "a cut can come to run alongside a fold, in a smaller card or a larger one"
     each((1470, Beat.three, 0.95), (1230, Beat.two, 1.15), (1080, Beat.four, 0.8))
   one = card_for(1800, child, beat)
   expect workbench.longest_cut_beside_fold(reader.read_card(strip([one], scale))) > 3.0
-  expect one.find_flaw_at(scale) == :beside_fold
+  expect one.find_misprint_at(scale) == :beside_fold
 }
 
 test "the sturdiest card shrinks until its lines are too faint" {
   one = card_for(1140, 1800, :six)
-  expect one.find_flaw_at(0.75) is none and one.find_flaw_at(0.74) == :faint_lines
+  expect one.find_misprint_at(0.75) is none and one.find_misprint_at(0.74) == :faint_lines
   expect maker.cut(reader.read_card(strip([one], 0.75))) succeeds
   expect reader.read_card(strip([one], 0.74)) fails Fault { what: "the key's cut is wrong" }
 }
 
 test "the door frame's labels can be read at 97%, and not below" {
   one = birthday_card(1800, [1050], :one)
-  expect one.find_flaw_at(0.97) is none and one.find_flaw_at(0.96) == :small_labels
+  expect one.find_misprint_at(0.97) is none and one.find_misprint_at(0.96) == :small_labels
   expect door_reader.read(reader.read_card(strip([one], 0.97))).size == 1
   expect door_reader.read(reader.read_card(strip([one], 0.96))) fails Fault {
     what: "a label is too small",
