@@ -1,6 +1,7 @@
 // The set. It's pale, so that the dancers and the black lines stand out. From frame to frame the
 // moon rises, the chandelier swings and another note leaves the gramophone.
 import math { pi }
+import ./door
 import ./ink { Mark, Picture }
 import ./shapes { Axes, Point, at, box, circle }
 import ./waltz { Beat }
@@ -11,19 +12,37 @@ pub const right = 146.0
 pub const top = 118.0
 pub const bottom = -44.0
 
-// A door takes the place of the right-hand window and the palm.
-pub fn picture(beat: Beat, swing: F64, has_door: Bool = false) -> Picture {
+// The middle of each window.
+const left_window = 18.0
+const right_window = 132.0
+
+pub fn with_two_windows(beat: Beat, swing: F64) -> Picture {
   wall()
-    + window(18.0)
-    + (if has_door { door() } else { window(132.0) })
-    + moon(if has_door { 18.0 } else { 132.0 }, beat)
-    + glazing(18.0)
-    + (if has_door { Picture() } else { glazing(132.0) })
-    + chandelier(Axes(at(107.0, 114.0), 1.0, -0.12 * swing, 1.0))
+    + window(left_window)
+    + window(right_window)
+    + moon(right_window, beat)
+    + glazing(left_window)
+    + glazing(right_window)
+    + furnishings(beat, swing)
+    + palm(at(133.0, 0.0), swing)
+}
+
+// The door takes the place of the right-hand window and the palm.
+pub fn with_door(beat: Beat, swing: F64) -> Picture {
+  wall()
+    + window(left_window)
+    + door.picture()
+    + moon(left_window, beat)
+    + glazing(left_window)
+    + furnishings(beat, swing)
+}
+
+// What both rooms have in front of the wall.
+fn furnishings(beat: Beat, swing: F64) -> Picture {
+  chandelier(Axes(at(107.0, 114.0), 1.0, -0.12 * swing, 1.0))
     + valance()
     + floor()
     + gramophone(Axes(at(15.0, 0.0), 1.0, 0.0, 1.0), beat.number())
-    + (if has_door { Picture() } else { palm(at(133.0, 0.0), swing) })
 }
 
 fn wall() -> Picture {
@@ -78,42 +97,6 @@ fn moon(window_x: F64, beat: Beat) -> Picture {
 fn glazing(x: F64) -> Picture {
   bars = [59.0, 72.5, 86.0].map(y => Mark.line([at(x - 8.4, y), at(x + 8.4, y)], :white, 0.7))
   bars + [Mark.line([at(x, 45.6), at(x, 94.4)], :white, 0.7)]
-}
-
-// The sides of the door's right-hand post, which is the one that no dancer is ever cut out of.
-pub const post_left = 141.0
-pub const post_right = 145.5
-
-// The door and that post are plain white between the plinths and the lintel, to be written on.
-fn door() -> Picture {
-  axes = Axes(at(131.0, 0.0), 1.0, 0.0, 1.0)
-  var marks: Picture = [
-    :patch(axes.points("-10,0 10,0 10,97 -10,97"), :white),
-    :patch(axes.points("-8,2.5 8,2.5 8,8 -8,8"), :mist),
-  ]
-  for x in [116.5, post_left] {
-    width = post_right - post_left
-    marks.extend([
-      :patch(box(x, 0.0, x + width, 97.0), :white),
-      :patch(box(x - 0.4, 0.0, x + width + 0.4, 8.0), :silver),
-    ])
-  }
-
-  for x in [117.7, 118.75, 119.8] { marks.push(:line([at(x, 10.0), at(x, 95.0)], :silver, 0.45)) }
-  marks.extend([
-    :patch(axes.points("-14.5,97 14.5,97 14.5,101.5 -14.5,101.5"), :pearl),
-    :patch(axes.points("-14.9,101.5 14.9,101.5 14.9,103 -14.9,103"), :silver),
-    :patch(axes.points("-10,97.8 10,97.8 10,100.7 -10,100.7"), :hatched),
-    :patch(axes.points("-1.4,96.6 1.4,96.6 2.2,103.8 -2.2,103.8"), :white),
-  ])
-  for x in [-12.25, 12.25] {
-    marks.extend([
-      :patch(axes.circle(x, 99.25, 1.5), :white),
-      :wash(axes.circle(x, 99.25, 0.6), :pewter),
-    ])
-  }
-
-  marks
 }
 
 fn valance() -> Picture {

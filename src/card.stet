@@ -74,7 +74,12 @@ pub fn Card.is_to_scale(self) -> Bool {
 
 // All that's printed in gray.
 pub fn Card.artwork(self) -> Html {
-  room = ballroom.picture(@beat, @pose.swing, has_door: @has_door())
+  room = if @has_door() {
+    ballroom.with_door(@beat, @pose.swing)
+  } else {
+    ballroom.with_two_windows(@beat, @pose.swing)
+  }
+
   scene = ink.draw(film.stock() + room + @dancers())
   sizes = Sizes(@couple.parent.millimeters, @couple.child.millimeters)
   heights = pencil.draw(sizes.daughter, @history)

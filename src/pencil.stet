@@ -1,8 +1,8 @@
 // Her heights, penciled on the door frame. A level is in hundredths of a millimeter above the
 // gutter.
 import markup
-import ./ballroom
 import ./birthdays { Birthday }
+import ./door
 import ./folding
 import ./height { Height }
 import ./ink { Lettering, Picture }
@@ -16,16 +16,16 @@ pub fn draw(stature: Stature, history: [Birthday]) -> Html {
   marks = history.map(birthday => mark_level(stature, birthday.height, today.height))
   var strokes = Picture(), labels = List<Html>()
   for i, level in label_levels(marks) {
-    start = at(ballroom.post_left + 0.3, F64(marks[i]) / 100.0)
-    end = at(labels_right + 0.4, F64(level) / 100.0)
+    start = at(door.post_left + 0.3, F64(marks[i]) / 100.0)
+    end = at(door.labels_right + 0.4, F64(level) / 100.0)
     strokes.extend([
-      :line([start, at(ballroom.post_right - 0.4, start.y)], :slate, 0.28),
+      :line([start, at(door.post_right - 0.4, start.y)], :slate, 0.28),
       :line([start, end + at(0.7, 0.0), end], :slate, 0.13),
     ])
     labels.push(
       ink.write(
         "{history[i].age} · {history[i].height.describe()}",
-        at(labels_right, end.y - 0.85),
+        at(door.labels_right, end.y - 0.85),
         Lettering { size: label_size, anchor: "end" },
       )
     )
@@ -35,9 +35,6 @@ pub fn draw(stature: Stature, history: [Birthday]) -> Html {
 }
 
 pub const label_size = 2.6
-
-// The longest label, "99 · 8 ft 11 in", runs 14 mm to the left of this, and no cut comes past 119.
-const labels_right = 135.5
 
 const shoe_top = 100 * folding.shoe_height / folding.cells_per_mm
 
